@@ -1,0 +1,26 @@
+import ./tilt { Tilt }
+import ./vector { Vector }
+
+// The water at one spot and one moment. The default is still water.
+pub data Surface {
+  height: F64 = 0.0,
+  // This points uphill, and its length is the rise for each meter.
+  slope: Vector = Vector {},
+  // How strong a boat's wake is here, and how choppy it is. Each is 0 where there's none, and about
+  // 1 at its strongest.
+  wake: F64 = 0.0,
+  chop: F64 = 0.0,
+}
+pub Surface is vector
+
+pub fn Surface.is_still(self) -> Bool { self == Surface {} }
+
+// The tilt of a stone that lay flat on this water. A ramp has its nose up, and a bank has an edge
+// down.
+pub fn Surface.tilt(self, heading: F64) -> Tilt {
+  ahead = Vector.toward(heading)
+  Tilt {
+    nose: @slope.dot(ahead).atan().to_degrees(),
+    edge: -@slope.dot(ahead.turned_right()).atan().to_degrees(),
+  }
+}

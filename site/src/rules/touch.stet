@@ -1,0 +1,96 @@
+// What one touch of the water does to the stone.
+import ./surface { Surface }
+import ./tilt { Tilt }
+import ./vector { Vector }
+import ./verdict { Fault, clumsiness, judge }
+
+// The most speed that one touch on a wake can add, in meters a second.
+const strongest_lift = 3.4
+
+// A wake moves slowly, so it can do nothing for a stone that's already this fast.
+const fastest_lifted = 19.0
+
+pub type Speed = F64 where 0.0 <= it <= 100.0
+pub type Share = F64 where 0.0 <= it <= 1.0
+
+// `speed` is along the path, which rises at `climb` degrees. `spin` is a share of the throw's.
+pub data Motion { speed: Speed, heading: F64, climb: F64, spin: Share }
+
+// In joules for each kilogram. A touch leaves the stone at the height at which it arrived, so this
+// needn't count height.
+pub spec fn energy(motion: Motion) -> F64 {
+  0.5 * motion.speed * motion.speed + 8.0 * motion.spin * motion.spin
+}
+
+// The stone as it meets the water, and the water that it meets.
+pub data Arrival { millis: Int, place: Vector, surface: Surface, motion: Motion, tilt: Tilt }
+
+pub fn Arrival.water_tilt(self) -> Tilt { @surface.tilt(@motion.heading) }
+pub fn Arrival.angle_to_water(self) -> Tilt { @tilt - @water_tilt() }
+
+pub type Outcome = skipped(Motion) | sank(Fault)
+
+// Only this file can make a Touch, so these claims cover every touch in the game.
+pub type Touch { pub readonly arrival: Arrival, pub readonly outcome: Outcome }
+  // The stone's speed and its angle to the water decide whether it skips.
+  claim judge(@arrival.motion.speed, @arrival.angle_to_water()) == match @outcome {
+    :skipped(_) => :skip
+    :sank(fault) => :sink(fault)
+  }
+  // Still water never gives the stone more energy than it arrived with.
+  claim if @outcome is :skipped(leaving) and @arrival.surface.is_still() {
+    energy(leaving) <= energy(@arrival.motion)
+  }
+  // In fact nothing but a wake adds speed, and every skip costs some spin.
+  claim if @outcome is :skipped(leaving) and @arrival.surface.wake == 0.0 {
+    leaving.speed < @arrival.motion.speed
+  }
+  claim if @outcome is :skipped(leaving) { leaving.spin <= 0.99 * @arrival.motion.spin }
+
+pub fn Touch.new(arrival: Arrival) -> Touch {
+  claim identical(result.arrival, arrival)
+
+  match judge(arrival.motion.speed, arrival.angle_to_water()) {
+    :skip => Touch { arrival, outcome: :skipped(rebound(arrival)) }
+    :sink(fault) => Touch { arrival, outcome: :sank(fault) }
+  }
+}
+
+pub fn Touch.is_skip(self) -> Bool { @outcome is :skipped(_) }
+
+fn rebound(arrival: Arrival) -> Motion {
+  miss: Share = clumsiness(arrival.angle_to_water())
+  chop: Share = arrival.surface.chop.clamp(0.0, 1.0)
+  kept_speed = arrival.motion.speed * (0.968 - 0.14 * miss - 0.13 * chop)
+  speed = kept_speed + lift(arrival) * (1.0 - 0.7 * miss)
+  Motion {
+    speed,
+    heading: arrival.motion.heading + turn(arrival),
+    climb: climb(arrival, speed),
+    spin: arrival.motion.spin * (0.976 - 0.02 * miss - 0.05 * chop),
+  }
+}
+
+// The speed that a wake adds. Only a face that rises ahead of the stone pushes it along.
+fn lift(arrival: Arrival) -> F64 {
+  claim if arrival.surface.wake == 0.0 { result == 0.0 }
+
+  if arrival.surface.wake <= 0.0 { return 0.0 }
+  face = (arrival.water_tilt().nose / 7.0).clamp(0.0, 1.0)
+  room = (fastest_lifted - arrival.motion.speed).clamp(0.0, strongest_lift)
+  room * face * min(arrival.surface.wake, 1.0)
+}
+
+// The stone turns toward its lower edge. A bank turns it further, and so does a fading spin.
+fn turn(arrival: Arrival) -> F64 {
+  carve = 0.42 * arrival.angle_to_water().edge + 0.9 * arrival.water_tilt().edge
+  carve * (1.5 - 0.6 * arrival.motion.spin)
+}
+
+// A high nose makes a high hop, and a ramp adds to it. A slow stone leaves more steeply, which
+// keeps its last hops long enough to steer.
+fn climb(arrival: Arrival, speed: F64) -> F64 {
+  kick = (3.5 + 0.36 * arrival.angle_to_water().nose) * (14.0 / speed).sqrt()
+  ramp = arrival.water_tilt().nose
+  kick + if ramp > 0.0 { ramp } else { 0.2 * ramp }
+}
