@@ -1,0 +1,55 @@
+import ./boat { wake_radius }
+
+const eastbound = Boat { start: Vector { y: 50.0 }, bow: Vector { x: 1.0 } }
+const choppy = Patch { middle: Vector { y: 100.0 }, radius: 10.0, waves: :chop }
+
+const rolling = Patch {
+  middle: Vector { y: 130.0 },
+  radius: 14.0,
+  waves: :swell(Vector.toward(200.0)),
+}
+
+const water = Water { width: 200.0, boats: [eastbound], patches: [choppy, rolling] }
+
+fn at(x: F64, y: F64, seconds: F64 = 0.0) -> Surface { water.surface_at(Vector { x, y }, seconds) }
+
+test "the water is still except behind a boat or in a patch" {
+  expect at(0.0, 10.0).is_still() and at(5.0, 50.0).is_still() and at(10.1, 100.0).is_still()
+  expect at(0.0, 100.0).chop == 1.0 and at(0.0, 100.0).wake == 0.0
+  expect at(0.0, 130.0) == Surface { height: 0.15 }
+}
+
+test "a wake has a crest along each arm of its V, and follows its boat" {
+  // At Kelvin's angle, an arm is 7.07 m to the side by 20 m behind the boat.
+  y = each(57.07, 42.93)
+  expect at(-20.0, y).height.is_near(0.17, 0.001) and at(-20.0, y).wake.is_near(1.0, 0.001)
+  expect at(-20.0 + 13.0, y, seconds: 10.0).height.is_near(0.17, 0.001)
+  expect at(-40.0, y).is_still()
+}
+
+test "no wake reaches outside its circle" (x: i8, y: i8) {
+  place = Vector { x: F64(x) / 3.0, y: 50.0 + F64(y) / 5.0 }
+  is_inside = (place - eastbound.wake_middle(2.0)).length() < wake_radius
+  expect is_inside or eastbound.wake_at(place, 2.0).is_still()
+}
+
+// The slope leaves out how a wave fades toward its ends, which is worth under three degrees.
+test "the slope that the stone feels is the slope of the heights that are drawn" {
+  x = F64(each(-18..8)) * 2.0
+  for step in 300..1500 {
+    y = F64(step) / 10.0
+    rise = Vector {
+      x: at(x + 0.001, y).height - at(x - 0.001, y).height,
+      y: at(x, y + 0.001).height - at(x, y - 0.001).height,
+    }
+
+    expect (rise / 0.002 - at(x, y).slope).length() < 0.05
+  }
+}
+
+test "a boat is hit only where its hull is" {
+  expect eastbound.is_hit(Vector { x: 2.0, y: 50.5 }, 0.3, 0.0)
+  expect not eastbound.is_hit(Vector { x: 2.0, y: 50.5 }, 1.2, 0.0)
+  expect not eastbound.is_hit(Vector { x: 0.5, y: 52.0 }, 0.3, 0.0)
+  expect not eastbound.is_hit(Vector { x: 2.0, y: 50.5 }, 0.3, 10.0)
+}
