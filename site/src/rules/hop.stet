@@ -1,0 +1,85 @@
+// The stone's arc from one touch to the next. Tipping the stone doesn't bend the arc, so where it
+// will come down is known from the moment that it leaves the water.
+import ./tilt { Tilt }
+import ./touch { Arrival, Motion }
+import ./vector { Vector }
+import ./water { Water }
+
+const gravity = 9.8
+
+// A touch lasts this long, so a stone that's still leaving the water isn't taken to be landing.
+pub const touch_millis = 60
+
+pub type Obstacle = water | far_shore | near_shore | boat
+
+// The rules count time in whole milliseconds from the throw, so a run goes the same way at any
+// frame rate.
+pub fn to_seconds(millis: Int) -> F64 { F64(millis) / 1000.0 }
+
+pub data Arc { start: Int, from: Vector, height: F64, motion: Motion }
+
+// The arc on which the stone leaves the spot where it arrived.
+pub fn Arc.after(arrival: Arrival, leaving: Motion) -> Arc {
+  Arc {
+    start: arrival.millis,
+    from: arrival.place,
+    height: arrival.surface.height,
+    motion: leaving,
+  }
+}
+
+fn Arc.level_speed(self) -> F64 { @motion.speed * @motion.climb.to_radians().cos() }
+fn Arc.rising_speed(self) -> F64 { @motion.speed * @motion.climb.to_radians().sin() }
+
+pub fn Arc.place_at(self, millis: Int) -> Vector {
+  @from + Vector.toward(@motion.heading) * (@level_speed() * to_seconds(millis - @start))
+}
+
+pub fn Arc.height_at(self, millis: Int) -> F64 {
+  seconds = to_seconds(millis - @start)
+  @height + (@rising_speed() - 0.5 * gravity * seconds) * seconds
+}
+
+// The air takes nothing, so the stone only trades height for speed.
+pub fn Arc.speed_at_height(self, height: F64) -> F64 {
+  max(@motion.speed * @motion.speed + 2.0 * gravity * (@height - height), 0.0).sqrt()
+}
+
+fn Arc.obstacle_at(self, millis: Int, water: Water) -> Obstacle? {
+  (place, height, seconds) = (@place_at(millis), @height_at(millis), to_seconds(millis))
+  if water.boats.any(boat => boat.is_hit(place, height, seconds)) { return :boat }
+  if height > water.surface_at(place, seconds).height { return none }
+  if place.y >= water.width { :far_shore } else if place.y <= 0.0 { :near_shore } else { :water }
+}
+
+pub type Hop { pub readonly arc: Arc, pub readonly end: Int, pub readonly obstacle: Obstacle }
+  claim @end >= @arc.start + touch_millis
+
+pub fn Hop.new(arc: Arc, water: Water) -> Hop {
+  // A hop ends at the first thing that the stone meets.
+  claim identical(result.arc, arc)
+  claim arc.obstacle_at(result.end, water) == result.obstacle
+  claim every millis in arc.start + touch_millis..result.end {
+    arc.obstacle_at(millis, water) is none
+  }
+
+  var end = arc.start + touch_millis
+  loop {
+    if arc.obstacle_at(end, water) is some(obstacle) { return Hop { arc, end, obstacle } }
+    end += 1
+  }
+}
+
+// How the stone will meet the water, if it has this tilt by then.
+pub fn Hop.arrival(self, water: Water, tilt: Tilt) -> Arrival {
+  place = @arc.place_at(@end)
+  surface = water.surface_at(place, to_seconds(@end))
+  rising = @arc.rising_speed() - gravity * to_seconds(@end - @arc.start)
+  motion = Motion {
+    ..@arc.motion,
+    speed: @arc.speed_at_height(surface.height),
+    climb: rising.atan2(@arc.level_speed()).to_degrees(),
+  }
+
+  Arrival { millis: @end, place, surface, motion, tilt }
+}
