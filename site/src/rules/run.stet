@@ -1,0 +1,108 @@
+// One throw, from the stone leaving the hand until it stops.
+import ./hop { Arc, Hop, to_seconds, touch_millis }
+import ./stone { Stone }
+import ./tilt { Tilt }
+import ./touch { Motion, Touch }
+import ./vector { Vector }
+import ./verdict { Fault }
+import ./water { Water }
+
+const throw = Arc {
+  start: 0,
+  from: Vector {},
+  height: 0.9,
+  motion: Motion { speed: 15.0, heading: 0.0, climb: 9.0, spin: 1.0 },
+}
+
+pub type Ending = sank(Fault) | crossed | came_back | hit_boat
+
+pub type Run {
+  pub readonly water: Water,
+  pub readonly millis: Int,
+  pub readonly stone: Stone,
+  pub readonly hop: Hop,
+  pub readonly touches: List<Touch>,
+  pub readonly ending: Ending?,
+}
+  // No touch is counted twice: each begins after the one before it is over.
+  claim every i in 1..@touches.size {
+    @touches[i].arrival.millis >= @touches[i - 1].arrival.millis + touch_millis
+  }
+  // While the stone flies, it has skipped at every touch, and is on the arc that the last gave it.
+  claim if @ending is none {
+    @millis < @hop.end and @touches.all(touch => touch.is_skip())
+  }
+  claim if @ending is none and @touches.last() is some(last) {
+    last.outcome is :skipped(leaving) and identical(@hop.arc, Arc.after(last.arrival, leaving))
+  }
+
+pub fn Run.new(water: Water) -> Run {
+  Run { water, millis: 0, stone: Stone {}, hop: Hop(throw, water), touches: [], ending: none }
+}
+
+// Moves on by one millisecond.
+pub fn Run.tick(edit self, push: Tilt) {
+  spec meets_water =
+    old @ending is none and old @millis + 1 == old @hop.end and old @hop.obstacle == :water
+
+  // A touch is added just when the stone meets the water, and the earlier ones are left alone.
+  claim @touches.size == old @touches.size + if meets_water { 1 } else { 0 }
+  claim every i, touch in old @touches { identical(@touches[i], touch) }
+
+  // It's judged by the water at the stone's own spot, at that moment.
+  claim if meets_water and @touches.last() is some(touch) {
+    touch.arrival.millis == @millis
+      and identical(touch.arrival.place, (old @hop).arc.place_at(@millis))
+      and identical(
+        touch.arrival.surface,
+        @water.surface_at(touch.arrival.place, to_seconds(@millis)),
+      )
+      and identical(touch.arrival.tilt, @stone.tilt)
+      and touch.is_skip() == (@ending is none)
+  }
+
+  claim if old @ending is not none { identical(self, old self) }
+
+  if @ending is not none { return }
+  @stone.steer(push, @hop.arc.motion.spin, to_seconds(1))
+  @millis += 1
+  if @millis < @hop.end { return }
+
+  match @hop.obstacle {
+    :far_shore => @ending = :crossed
+    :near_shore => @ending = :came_back
+    :boat => @ending = :hit_boat
+    :water => {
+      touch = Touch(@hop.arrival(@water, @stone.tilt))
+      match touch.outcome {
+        :sank(fault) => @ending = :sank(fault)
+        :skipped(leaving) => {
+          @hop = Hop(Arc.after(touch.arrival, leaving), @water)
+          @stone.jolt(leaving.spin, touch.arrival.surface.chop)
+        }
+      }
+
+      @touches.push(touch)
+    }
+  }
+}
+
+// The touch that's coming, if the stone kept its present tilt. It's none if the run is over, or
+// this hop won't end on the water.
+pub fn Run.forecast(self) -> Touch? {
+  if @ending is not none or @hop.obstacle != :water { return none }
+  Touch(@hop.arrival(@water, @stone.tilt))
+}
+
+pub fn Run.place(self) -> Vector { @hop.arc.place_at(@millis) }
+pub fn Run.height(self) -> F64 { @hop.arc.height_at(@millis) }
+pub fn Run.speed(self) -> F64 { @hop.arc.speed_at_height(@height()) }
+pub fn Run.spin(self) -> F64 { @hop.arc.motion.spin }
+pub fn Run.heading(self) -> F64 { @hop.arc.motion.heading }
+pub fn Run.skips(self) -> Int { @touches.count(touch => touch.is_skip()) }
+
+// How far across the stone is, in whole meters. Only a stone on the far shore has gone all the way.
+pub fn Run.meters(self) -> Int {
+  width = @water.width.to_int_clamped(1, 100_000)
+  if @ending == :crossed { width } else { @place().y.floor().to_int_clamped(0, width - 1) }
+}

@@ -1,0 +1,93 @@
+import ./boat { Boat }
+import ./patch { Patch }
+
+const still = Water { width: 1000.0 }
+
+const rough = Water {
+  width: 150.0,
+  boats: [
+    Boat { start: Vector { x: 14.0, y: 30.0 }, bow: Vector.toward(90.0) },
+    Boat { start: Vector { x: -6.0, y: 95.0 }, bow: Vector.toward(-30.0) },
+  ],
+  patches: [
+    Patch { middle: Vector { y: 55.0 }, radius: 25.0, waves: :swell(Vector.toward(140.0)) },
+    Patch { middle: Vector { x: 8.0, y: 75.0 }, radius: 14.0, waves: :chop },
+  ],
+}
+
+fn finished(water: Water, push: Tilt = Tilt {}) -> Run {
+  var run = Run(water)
+  while run.ending is none { run.tick(push) }
+  run
+}
+
+test "the first touch comes where the throw's arc ends" {
+  // The throw rises at 2.35 m/s from 0.9 m, so it's down after 0.731 s, at 14.82 m/s forward.
+  var run = Run(still)
+  for _ in 0..730 { run.tick(Tilt {}) }
+  expect run.skips() == 0
+  run.tick(Tilt {})
+  expect run.skips() == 1 and run.meters() == 10
+  expect run.touches[0].arrival.place.y.is_near(10.83, 0.01)
+}
+
+test "a sinking leaves rings, but isn't a skip" {
+  run = finished(still, push: Tilt { nose: -1.0 })
+  expect run.ending == :sank(:nose_first)
+  expect run.touches.size == 1 and run.skips() == 0
+}
+
+test "landing on the far shore isn't a skip either" {
+  run = finished(Water { width: 12.0 })
+  expect run.ending == :crossed and run.skips() == 1 and run.meters() == 12
+}
+
+test "the forecast is what happens" {
+  var run = Run(rough)
+  while run.millis < run.hop.end - 1 { run.tick(Tilt { edge: 0.3 }) }
+  forecast = run.forecast() else panic("the first hop ends on the water")
+  run.tick(Tilt { edge: 0.3 })
+  expect run.touches[0].arrival.place == forecast.arrival.place
+  expect run.touches[0].arrival.tilt.edge.is_near(forecast.arrival.tilt.edge, 0.1)
+}
+
+type Lean = Int where -2 <= it <= 2
+
+// Holds each of `leans` for 150 ms in turn, on top of a correction that keeps the stone going.
+fn push_for(run: Run, leans: [(Lean, Lean)]) -> Tilt {
+  (nose, edge) = leans.get(run.millis / 150 % max(leans.size, 1)) else (0, 0)
+  wanted = Tilt { nose: 22.0 + 9.0 * F64(nose), edge: 14.0 * F64(edge) }
+  error = (wanted - run.stone.tilt) / 8.0
+  Tilt { nose: error.nose.clamp(-1.0, 1.0), edge: error.edge.clamp(-1.0, 1.0) }
+}
+
+// This measures the stone from outside, by how it moves over one millisecond.
+fn measured_energy(run: Run) -> F64 {
+  arc = run.hop.arc
+  level = (arc.place_at(run.millis + 1) - arc.place_at(run.millis - 1)) / 0.002
+  rising = (arc.height_at(run.millis + 1) - arc.height_at(run.millis - 1)) / 0.002
+  0.5 * (level.dot(level) + rising * rising) + 9.8 * run.height()
+}
+
+test "over still water, no steering ever raises the stone's energy" (leans: List<(Lean, Lean)>) {
+  var run = Run(still)
+  while run.ending is none {
+    before = measured_energy(run)
+    run.tick(push_for(run, leans))
+    expect measured_energy(run) <= before + 1e-6
+  }
+}
+
+test "there's one touch for each time that the stone comes down" (leans: List<(Lean, Lean)>) {
+  var run = Run(rough), landings = 0, was_clear = true
+  while run.ending is none {
+    arc = copy run.hop.arc
+    run.tick(push_for(run, leans))
+    place = arc.place_at(run.millis)
+    is_clear = arc.height_at(run.millis) > rough.surface_at(place, to_seconds(run.millis)).height
+    if was_clear and not is_clear and 0.0 < place.y < rough.width { landings += 1 }
+    was_clear = is_clear
+  }
+
+  expect run.touches.size == landings
+}
