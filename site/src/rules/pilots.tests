@@ -1,0 +1,40 @@
+// Stand-ins for players. Like a person at a keyboard, each can only hold a key or let it go, and
+// changes its mind only now and then.
+import ./hop { to_seconds }
+import ./run { Run }
+import ./tilt { Tilt }
+import ./vector { Vector }
+import ./water { Water }
+
+// `level` keeps a good angle to the water and goes straight. `hunting` also steers for the wakes.
+pub type Pilot = idle | level | hunting
+
+pub fn fly(water: Water, pilot: Pilot, reaction_millis: Int = 70) -> Run {
+  var run = Run(water)
+  while run.ending is none {
+    push = pilot.push(run)
+    for _ in 0..reaction_millis { run.tick(push) }
+  }
+
+  run
+}
+
+pub fn Pilot.push(self, run: Run) -> Tilt {
+  coming = run.forecast() else return Tilt {}
+  course = match self {
+    :idle => return Tilt {}
+    :level => 0.0
+    :hunting => course_to_next_wake(run, coming.arrival.place)
+  }
+  wanted = Tilt { nose: 21.0, edge: (course - run.heading()).clamp(-16.0, 16.0) }
+  error = wanted - coming.arrival.angle_to_water() - run.stone.tipping * 0.12
+  Tilt { nose: key_for(error.nose), edge: key_for(error.edge) }
+}
+
+fn key_for(error: F64) -> F64 { if error.abs() < 3.0 { 0.0 } else { error.sign() } }
+
+fn course_to_next_wake(run: Run, from: Vector) -> F64 {
+  wakes = run.water.boats.map(boat => boat.wake_middle(to_seconds(run.millis)))
+  next = wakes.first_where(wake => wake.y > from.y + 10.0) else return 0.0
+  (next - from).heading()
+}
