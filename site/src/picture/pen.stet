@@ -1,0 +1,53 @@
+// Shapes that several parts of the picture draw.
+import browser
+import math { tau }
+import ./camera { Point }
+import ./palette { Color }
+
+pub type Pen = CanvasRenderingContext2D
+
+// Adds a line through the points to the pen's path, and leaves a gap for any that's out of sight.
+pub fn trace_line(pen: Pen, points: [Point?]) {
+  var is_down = false
+  for point in points {
+    if point is some(at) {
+      if is_down { pen.line_to(at.x, at.y) } else { pen.move_to(at.x, at.y) }
+    }
+    is_down = point is not none
+  }
+}
+
+// Draws nothing unless every corner is in sight.
+pub fn fill_shape(pen: Pen, corners: [Point?], color: Str) {
+  if corners.any(corner => corner is none) { return }
+  pen.fill_style = color
+  pen.begin_path()
+  trace_line(pen, corners)
+  pen.fill()
+}
+
+pub fn fill_circle(pen: Pen, at: Point, radius: F64, color: Str) {
+  pen.fill_style = color
+  pen.begin_path()
+  pen.arc(at.x, at.y, radius, 0, tau)
+  pen.fill()
+}
+
+// A soft spot of color, which is `squash` times as tall as it's wide.
+pub fn glow(pen: Pen, at: Point, radius: F64, color: Color, opacity: F64, squash: F64 = 1.0) {
+  fade = pen.create_radial_gradient(0, 0, 0, 0, 0, radius)
+  fade.add_color_stop(0, color.css(opacity))
+  fade.add_color_stop(0.4, color.css(opacity * 0.42))
+  fade.add_color_stop(0.7, color.css(opacity * 0.12))
+  fade.add_color_stop(1, color.css(0.0))
+  pen.save()
+  pen.transform(1, 0, 0, squash, at.x, at.y)
+  pen.fill_style = fade
+  pen.fill_rect(-radius, -radius, 2.0 * radius, 2.0 * radius)
+  pen.restore()
+}
+
+// A number from 0 to 1 that looks random, but is the same in every frame.
+pub fn scatter(index: Int, salt: F64) -> F64 {
+  ((F64(index) * 12.9898 + salt * 78.233).sin() * 43758.5453).floor_mod(1.0)
+}
