@@ -13,6 +13,7 @@ pub fn trace_line(pen: Pen, points: [Point?]) {
     if point is some(at) {
       if is_down { pen.line_to(at.x, at.y) } else { pen.move_to(at.x, at.y) }
     }
+
     is_down = point is not none
   }
 }

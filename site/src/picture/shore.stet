@@ -11,6 +11,7 @@ pub fn draw_shores(pen: Pen, camera: Camera, palette: Palette, width: F64) {
   for row in reverse 0..3 {
     setback = 26.0 + 16.0 * F64(row)
     draw_woods(pen, camera, palette, width + setback, row)
+
     // From above the beach, the trees behind it would only be in the way.
     if camera.ahead.y < 0.4 { draw_woods(pen, camera, palette, -setback, row) }
   }
@@ -31,7 +32,8 @@ fn draw_woods(pen: Pen, camera: Camera, palette: Palette, y: F64, row: Int) {
   }
 
   distance = (y - camera.place.y).abs()
-  pen.fill_style = palette.trees.mix(palette.hills, min(distance / 700.0 + 0.16 * F64(row), 0.9)).css()
+  pen.fill_style =
+    palette.trees.mix(palette.hills, min(distance / 700.0 + 0.16 * F64(row), 0.9)).css()
   pen.fill()
 }
 

@@ -21,7 +21,8 @@ pub fn draw_sky(pen: Pen, camera: Camera, palette: Palette) {
 
 fn draw_stars(pen: Pen, camera: Camera, palette: Palette) {
   for star in 0..420 {
-    at = camera.project_sky(360.0 * scatter(star, 1.0), 5.0 + 26.0 * scatter(star, 2.0)) else continue
+    at = camera.project_sky(360.0 * scatter(star, 1.0), 5.0 + 26.0 * scatter(star, 2.0))
+      else continue
     size = 0.8 + 1.2 * scatter(star, 3.0)
     pen.fill_style = palette.light.css(0.25 + 0.7 * scatter(star, 4.0))
     pen.fill_rect(at.x, at.y, size, size)
@@ -59,6 +60,7 @@ fn draw_hills(pen: Pen, camera: Camera, palette: Palette, range: Int) {
     elevation = (5.6 - 3.2 * nearness) * skyline(heading, F64(range) + palette.light_heading)
     outline.push(camera.project_sky(heading, elevation))
   }
+
   outline.push(Point { x: camera.screen.width, y: camera.horizon + 2.0, scale: 0.0 })
 
   mist: Color = palette.low_sky.mix(palette.haze, 0.3)
@@ -69,6 +71,9 @@ fn draw_hills(pen: Pen, camera: Camera, palette: Palette, range: Int) {
 fn skyline(heading: F64, seed: F64) -> F64 {
   turn = heading.to_radians()
   peaks = 1.0 - (4.0 * turn + 2.1 * seed).sin().abs()
-  0.75 + 0.45 * peaks + 0.2 * (5.0 * turn + seed).sin() + 0.09 * (23.0 * turn + 3.0 * seed).sin()
+  0.75
+    + 0.45 * peaks
+    + 0.2 * (5.0 * turn + seed).sin()
+    + 0.09 * (23.0 * turn + 3.0 * seed).sin()
     + 0.035 * (61.0 * turn + seed).sin()
 }

@@ -16,7 +16,8 @@ pub fn Patch.surface_at(self, place: Vector, seconds: F64) -> Surface {
 
   match @waves {
     :chop => chop(offset, seconds) * ease(inside * 3.0)
-    :swell(direction) => wave(offset.dot(direction) - seconds, direction, 5.5, 0.15) * ease(inside * 1.5)
+    :swell(direction) =>
+      wave(offset.dot(direction) - seconds, direction, 5.5, 0.15) * ease(inside * 1.5)
   }
 }
 
@@ -38,5 +39,8 @@ const crossing_waves = [
 
 fn wave(distance: F64, direction: Vector, length: F64, height: F64) -> Surface {
   phase = distance * (tau / length)
-  Surface { height: height * phase.cos(), slope: direction * (-height * phase.sin() * tau / length) }
+  Surface {
+    height: height * phase.cos(),
+    slope: direction * (-height * phase.sin() * tau / length),
+  }
 }

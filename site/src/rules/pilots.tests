@@ -26,12 +26,15 @@ pub fn Pilot.push(self, run: Run) -> Tilt {
     :level => 0.0
     :hunting => course_to_next_wake(run, coming.arrival.place)
   }
+
   wanted = Tilt { nose: 21.0, edge: (course - run.heading()).clamp(-16.0, 16.0) }
   error = wanted - coming.arrival.angle_to_water() - run.stone.tipping * 0.12
   Tilt { nose: key_for(error.nose), edge: key_for(error.edge) }
 }
 
-fn key_for(error: F64) -> F64 { if error.abs() < 3.0 { 0.0 } else { error.sign() } }
+fn key_for(error: F64) -> F64 {
+  if error.abs() < 3.0 { 0.0 } else { error.sign() }
+}
 
 fn course_to_next_wake(run: Run, from: Vector) -> F64 {
   wakes = run.water.boats.map(boat => boat.wake_middle(to_seconds(run.millis)))

@@ -11,6 +11,7 @@ pub data Surface {
   wake: F64 = 0.0,
   chop: F64 = 0.0,
 }
+
 pub Surface is vector
 
 pub fn Surface.is_still(self) -> Bool { self == Surface {} }

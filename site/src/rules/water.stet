@@ -1,5 +1,5 @@
 // The whole reservoir. The rules and the picture both read its surface from here.
-import ./boat { Boat }
+import ./boat { Boat, wake_radius }
 import ./patch { Patch }
 import ./surface { Surface }
 import ./vector { Vector }
@@ -12,4 +12,17 @@ pub fn Water.surface_at(self, place: Vector, seconds: F64) -> Surface {
   for boat in @boats { surface += boat.wake_at(place, seconds) }
   for patch in @patches { surface += patch.surface_at(place, seconds) }
   surface
+}
+
+// Leaves out whatever can't reach the line through two places, which makes that line quicker to
+// draw.
+pub fn Water.along(self, from: Vector, to: Vector, seconds: F64) -> Water {
+  across = (to - from).turned_right() / (to - from).length()
+  Water {
+    width: @width,
+    boats: @boats.filter(
+      boat => (boat.wake_middle(seconds) - from).dot(across).abs() < wake_radius
+    ),
+    patches: @patches.filter(patch => (patch.middle - from).dot(across).abs() < patch.radius),
+  }
 }

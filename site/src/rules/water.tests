@@ -1,5 +1,3 @@
-import ./boat { wake_radius }
-
 const eastbound = Boat { start: Vector { y: 50.0 }, bow: Vector { x: 1.0 } }
 const choppy = Patch { middle: Vector { y: 100.0 }, radius: 10.0, waves: :chop }
 
@@ -52,4 +50,13 @@ test "a boat is hit only where its hull is" {
   expect not eastbound.is_hit(Vector { x: 2.0, y: 50.5 }, 1.2, 0.0)
   expect not eastbound.is_hit(Vector { x: 0.5, y: 52.0 }, 0.3, 0.0)
   expect not eastbound.is_hit(Vector { x: 2.0, y: 50.5 }, 0.3, 10.0)
+}
+
+test "the water along a line is the same there as the whole" (y: u8, heading: u8) {
+  (from, direction) = (Vector { x: -10.0, y: F64(y) * 0.6 }, Vector.toward(F64(heading)))
+  nearby = water.along(from, from + direction * 3.0, 2.0)
+  for step in -40..40 {
+    place = from + direction * F64(step)
+    expect nearby.surface_at(place, 2.0) == water.surface_at(place, 2.0)
+  }
 }

@@ -1,0 +1,164 @@
+// Works out the water's pixels. Each is a mix of the dark below and whatever the surface reflects
+// there, so the waves that show are the ones that the stone meets.
+//
+// Rows are worked from the nearest to the furthest. A wave moves its pixel up the screen, and what
+// lies behind it is skipped. This module runs as Wasm.
+import ../rules/vector { Vector }
+import ../rules/water { Water }
+import ./camera { Camera }
+import ./palette { Color, Palette }
+import ./ripples { Ripples, walks }
+
+// The mirror is the scenery as the water sees it. Its bottom row is level, and its top row is 45
+// degrees up.
+pub const mirror_width = 256
+pub const mirror_height = 200
+
+pub type Side = Int where 0 <= it <= 4096
+
+// What to shade. The pixels cover the screen from the horizon down.
+pub data Sheet {
+  columns: Side,
+  rows: Side,
+  camera: Camera,
+  palette: Palette,
+  water: Water,
+  seconds: F64,
+  mirror: List<u8>,
+} where mirror.size == 4 * mirror_width * mirror_height
+
+// This keeps the ripples inside the Wasm, so that they aren't copied in for each frame.
+pub unique type Shader { ripples: Ripples }
+
+export fn new_shader() -> Shader { Shader { ripples: Ripples() } }
+
+// Returns a red, a green, a blue and an opacity for each pixel.
+export fn shade(shader: Shader, sheet: Sheet) -> List<u8> {
+  var pixels = List.filled(4 * sheet.columns * sheet.rows, u8(255))
+  var painted_from = List.filled(sheet.columns, sheet.rows)
+
+  // This starts below the screen, since a trough there would otherwise leave a gap.
+  for index in reverse 0..sheet.rows + sheet.rows / 6 {
+    sheet.shade_row(sheet.row(index), shader.ripples, edit painted_from, edit pixels)
+  }
+
+  pixels
+}
+
+// A line across the water at one depth from the camera, and the part of the water that it crosses.
+data Row { depth: F64, left: Vector, step: Vector, water: Water }
+
+fn Sheet.row(self, index: Int) -> Row {
+  depth = @camera.height * @rows_per_radian() / (F64(index) + 0.5)
+  (left, right) = (@camera.place_at(0.0, depth), @camera.place_at(@camera.screen.width, depth))
+  Row {
+    depth,
+    left,
+    step: (right - left) / F64(@columns),
+    water: @water.along(left, right, @seconds),
+  }
+}
+
+fn Sheet.rows_per_radian(self) -> F64 {
+  @camera.focal_length * F64(@rows) / (@camera.screen.height - @camera.horizon)
+}
+
+// How the water looks at one spot, before the ripples are added.
+data Look {
+  // The row that the spot is drawn at.
+  top: F64,
+  // Where in the mirror it looks, and how far a ripple moves that.
+  mirror_x: F64,
+  mirror_y: F64,
+  roughness: F64,
+  // How much of its color is reflection, and how much is foam. Flecks are foam on the ripples.
+  shine: F64,
+  foam: F64,
+  flecks: F64,
+  // Meters from the water's edge, which are negative on the water.
+  inland: F64,
+}
+
+Look is vector
+
+fn Sheet.look_at(self, row: Row, column: Int) -> Look {
+  place = row.left + row.step * F64(column)
+  surface = row.water.surface_at(place, @seconds)
+  grazing = @camera.height / row.depth
+  facing = surface.slope.dot(@camera.ahead)
+  sideways = surface.slope.dot(@camera.ahead.turned_right())
+
+  // Water mirrors almost everything at a glancing angle, and little when it faces the eye.
+  glancing = 1.0 - (grazing + facing).clamp(0.0, 0.7)
+  elevation = (0.8 * grazing + 1.3 * facing).abs() + 0.12 * surface.chop + 0.04 * surface.wake
+  Look {
+    top: (@camera.height - surface.height) * @rows_per_radian() / row.depth,
+    mirror_x: F64(mirror_width) * (F64(column) / F64(@columns) - sideways * (0.2 + grazing)),
+    mirror_y: F64(mirror_height) * (1.0 - elevation),
+    roughness: F64(mirror_height) * (0.012 + 0.1 * min(grazing, 0.4) + 0.12 * surface.chop),
+    shine: (0.16 + 0.78 * glancing * glancing) * (1.0 - 0.5 * surface.chop),
+    foam: surface.wake * surface.height * 6.5 + surface.chop * (surface.height * 12.0 - 0.2) - 0.35,
+    flecks: 0.12 + 0.42 * surface.chop,
+    inland: max(place.y - @water.width, -place.y),
+  }
+}
+
+// A Look is slow to work out, so it's blended across spans of about half a meter.
+fn Sheet.shade_row(self, row: Row, ripples: Ripples, edit painted_from: [Side], edit pixels: [u8]) {
+  span = (0.5 / row.step.length()).to_int_clamped(3, 16)
+  distance = row.depth * (row.depth / @camera.height).sqrt()
+  (fine, coarse) = walks(row.left, row.step, distance, @seconds)
+  var next = @look_at(row, 0)
+  for first in 0..@columns by span {
+    var look = next
+    next = @look_at(row, first + span)
+    change = (next - look) / F64(span)
+    for column in first..min(first + span, @columns) {
+      top: Side = look.top.to_int_clamped(0, 4096)
+      if top < painted_from[column] {
+        ripple = ripples.slope_at(fine, u32(column)) + ripples.slope_at(coarse, u32(column))
+        color = @color_of(look, ripple)
+        for y in top..painted_from[column] { put(edit pixels, y * @columns + column, color) }
+        painted_from[column] = top
+      }
+
+      look += change
+    }
+  }
+}
+
+fn Sheet.color_of(self, look: Look, ripple: Vector) -> Color {
+  x = (look.mirror_x + 0.5 * look.roughness * ripple.x).to_int_clamped(0, mirror_width - 1)
+  y = (look.mirror_y + look.roughness * ripple.y).to_int_clamped(0, mirror_height - 1)
+  at = 4 * (y * mirror_width + x)
+  reflected = Color {
+    red: F64(@mirror[at]),
+    green: F64(@mirror[at + 1]),
+    blue: F64(@mirror[at + 2]),
+  }
+
+  // The sun is far brighter than the mirror can hold, so its reflection isn't dimmed as much.
+  glare = reflected.red + reflected.green - 465.0
+  shine = if glare > 0.0 { min(look.shine + glare / 70.0, 1.0) } else { look.shine }
+  var color = @palette.depths.mix(reflected, shine + 0.035 * ripple.y)
+
+  foam = look.foam + look.flecks * ripple.y
+  if foam > 0.0 { color = color.mix(@palette.foam, min(foam, 0.8)) }
+  if look.inland > -1.0 {
+    color = color.mix(@ground(look, ripple), min(look.inland + 1.0, 1.0))
+  }
+
+  color
+}
+
+// The beach gives way to grass.
+fn Sheet.ground(self, look: Look, ripple: Vector) -> Color {
+  grass = ((look.inland - 12.0) / 10.0 + 0.1 * ripple.x).clamp(0.0, 1.0)
+  @palette.beach.mix(@palette.trees, 0.1 + 0.04 * ripple.y + 0.8 * grass)
+}
+
+fn put(edit pixels: [u8], index: Int, color: Color) {
+  pixels[4 * index] = u8(color.red.to_int_clamped(0, 255))
+  pixels[4 * index + 1] = u8(color.green.to_int_clamped(0, 255))
+  pixels[4 * index + 2] = u8(color.blue.to_int_clamped(0, 255))
+}

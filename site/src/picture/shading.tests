@@ -1,0 +1,53 @@
+import ../rules/boat { Boat }
+import ../rules/patch { Patch }
+import ./camera { Pose, Screen }
+import ./palette { palette_of }
+
+// The water is 100 pixels square, and a spot `d` meters ahead is in row 1350 / d.
+const overhead = Camera(
+  Pose { place: Vector { y: 10.0 }, height: 10.0, heading: 0.0, horizon: 0.5 },
+  Screen { width: 100.0, height: 200.0 },
+)
+
+fn shaded(water: Water) -> List<u8> {
+  mirror = List.filled(4 * mirror_width * mirror_height, u8(90))
+  palette = palette_of(:heron)
+  shade(new_shader(), Sheet {
+    columns: 100,
+    rows: 100,
+    camera: overhead,
+    palette,
+    water,
+    seconds: 0.0,
+    mirror,
+  })
+}
+
+fn red(pixels: [u8], x: Int, y: Int) -> Int { pixels[4 * (100 * y + x)] }
+
+test "a wake's crest is bright just where the rules put it" {
+  // 20 m behind this boat, straight ahead of the camera, its near crest is 30 m away.
+  boat = Boat { start: Vector { x: 20.0, y: 47.07 }, bow: Vector { x: 1.0 } }
+  pixels = shaded(Water { width: 500.0, boats: [boat] })
+  expect red(pixels, 50, 44) > 150
+  expect red(pixels, 50, 41) < 90 and red(pixels, 50, 48) < 90
+  expect red(shaded(Water { width: 500.0 }), 50, 44) < 90
+}
+
+test "chop shows on its own side, and leaves the rest alone" {
+  patch = Patch { middle: Vector { x: -6.0, y: 40.0 }, radius: 5.0, waves: :chop }
+  (choppy, still) =
+    (shaded(Water { width: 500.0, patches: [patch] }), shaded(Water { width: 500.0 }))
+  for y in 0..100 {
+    for x in 0..100 {
+      if x > 60 or y > 56 or y < 36 { expect red(choppy, x, y) == red(still, x, y) }
+    }
+  }
+
+  expect red(choppy, 23, 45) != red(still, 23, 45)
+}
+
+test "the beach begins at the far shore" {
+  pixels = shaded(Water { width: 60.0 })
+  expect red(pixels, 50, 25) > 120 and red(pixels, 50, 29) < 90
+}
