@@ -5,3 +5,4 @@
 body { margin: 0; overflow: hidden; background: #0c1626 }
 main { position: fixed; inset: 0; overflow: hidden }
 canvas { position: absolute; inset: 0; width: 100%; height: 100%; max-width: none }
+main > :not(canvas) { position: relative }

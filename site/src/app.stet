@@ -1,35 +1,29 @@
-import browser
+// A game in which the player steers a skipping stone across a reservoir.
 import site
-import ./picture/backdrop { Backdrop }
-import ./picture/camera { Camera, Pose, Screen }
-import ./picture/palette { palette_of }
-import ./rules/lake { Lake }
-import ./rules/vector { Vector }
+import ./controls
+import ./game
+import ./stage { Stage }
 
 const config = site.Config { wasm: ["site/src/picture/shading"] }
 
-fn draw(canvas: HTMLCanvasElement) {
-  pen = canvas.get_context("2d") else return
-  (width, height) = Window.size()
-  canvas.width = width
-  canvas.height = height
-  backdrop = Backdrop()
-  loop {
-    seconds = await Window.next_frame() / 1000.0
-    pose = Pose {
-      place: Vector { y: 22.0 * (seconds % 10.0) },
-      height: 3.0,
-      heading: 0.0,
-      horizon: 0.3,
+view Page() {
+  <main class="dark" on.keydown={press(event)} on.keyup={controls.release_key(event)}>
+    <Stage/>
+    <p id="meters">"{game.play.run.meters()} m"</p>
+    match game.phase {
+      :ready | :over => <button autofocus on.click={game.throw()}>"Throw"</button>
+      :paused => <button autofocus on.click={game.resume()}>"Resume"</button>
+      :flying => <button on.click={game.pause()}>"Pause"</button>
     }
-
-    camera = Camera(pose, Screen { width: F64(width), height: F64(height) })
-    backdrop.draw(pen, camera, palette_of(:heron), Lake.heron.water, 3.0, 200_000.0)
-  }
+  </main>
 }
 
-view Page() {
-  <main>
-    <canvas role="img" aria-label="The reservoir" on.mount={await draw(element)}></canvas>
-  </main>
+fn press(event: KeyEvent) {
+  if event.ctrl or event.meta or event.alt { return }
+  if controls.steers(event) {
+    controls.hold_key(event)
+    if game.phase == :flying { event.prevent_default() }
+  } else if event.key == "Escape" and not event.repeat {
+    if game.phase == :paused { game.resume() } else { game.pause() }
+  }
 }

@@ -1,10 +1,40 @@
-import test_tabs { css, open_tab, wait }
+import test_tabs { BrowserTab, css, open_tab, wait }
 
-test "the page opens on a warm sky over dark water" with test_tabs {
+with test_tabs
+
+// Every frame has to be drawn, so the tests use few of them.
+fn open_game() -> BrowserTab {
   tab = open_tab("/")
-  wait(100ms)
+  tab.set_frame_rate(5)
+  wait(500ms)
+  tab
+}
+
+test "the page opens on a warm sky over dark water" {
+  tab = open_game()
   sky = tab.color_at(css("canvas"), 300.0, 130.0)
-  water = tab.color_at(css("canvas"), 100.0, 780.0)
+  water = tab.color_at(css("canvas"), 100.0, 520.0)
   expect sky.r > 200 and sky.r > sky.b
   expect water.r < 100 and water.b > water.r
+}
+
+test "the stone waits for the throw, and a pause holds it in the air" {
+  tab = open_game()
+  expect tab.texts(css("#meters")) == ["0 m"]
+  tab.click("Throw")
+  wait(1s)
+  tab.press("escape")
+  wait(2s)
+  expect tab.texts(css("#meters")) == ["7 m"]
+  tab.click("Resume")
+  wait(400ms)
+  expect tab.texts(css("#meters")) == ["10 m"]
+}
+
+test "holding the nose down sinks the stone at its first touch" {
+  tab = open_game()
+  tab.click("Throw")
+  tab.key_down("down")
+  wait(2s)
+  expect tab.is_visible("Throw") and tab.texts(css("#meters")) == ["10 m"]
 }

@@ -1,5 +1,6 @@
 // The sky, the shores and the water that mirrors them.
 import browser
+import ../play { Play }
 import ../rules/water { Water }
 import ./camera { Camera }
 import ./palette { Palette }
@@ -24,15 +25,8 @@ fn hidden_pen() -> Pen {
 }
 
 // The water is worked out for about `pixel_count` pixels, and stretched to fit.
-pub fn Backdrop.draw(
-  self,
-  pen: Pen,
-  camera: Camera,
-  palette: Palette,
-  water: Water,
-  seconds: F64,
-  pixel_count: F64,
-) {
+pub fn Backdrop.draw(self, pen: Pen, camera: Camera, palette: Palette, play: Play, pixel_count: F64) {
+  water = play.run.water
   (width, height) = (camera.screen.width, camera.screen.height - camera.horizon)
 
   // Ripples lie across the screen, so rows matter more than columns.
@@ -41,7 +35,7 @@ pub fn Backdrop.draw(
   rows: Side = (pixel_count.sqrt() / shape).to_int_clamped(1, 2048)
 
   mirror = @reflect(camera, palette, water)
-  sheet = Sheet { columns, rows, camera, palette, water, seconds, mirror }
+  sheet = Sheet { columns, rows, camera, palette, water, seconds: play.water_seconds(), ripple_seconds: play.clock, mirror }
   image = ImageData(Uint8ClampedArray(shading.shade(@shader, sheet)), columns, sh: rows)
   if @sheet.canvas.width != columns { @sheet.canvas.width = columns }
   if @sheet.canvas.height != rows { @sheet.canvas.height = rows }

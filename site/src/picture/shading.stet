@@ -23,7 +23,9 @@ pub data Sheet {
   camera: Camera,
   palette: Palette,
   water: Water,
+  // The waves go by the run's clock, and the ripples by one that also runs between throws.
   seconds: F64,
+  ripple_seconds: F64 = 0.0,
   mirror: List<u8>,
 } where mirror.size == 4 * mirror_width * mirror_height
 
@@ -107,7 +109,7 @@ fn Sheet.look_at(self, row: Row, column: Int) -> Look {
 fn Sheet.shade_row(self, row: Row, ripples: Ripples, edit painted_from: [Side], edit pixels: [u8]) {
   span = (0.5 / row.step.length()).to_int_clamped(3, 16)
   distance = row.depth * (row.depth / @camera.height).sqrt()
-  (fine, coarse) = walks(row.left, row.step, distance, @seconds)
+  (fine, coarse) = walks(row.left, row.step, distance, @ripple_seconds)
   var next = @look_at(row, 0)
   for first in 0..@columns by span {
     var look = next

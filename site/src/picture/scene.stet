@@ -1,0 +1,18 @@
+// Draws one frame, from back to front.
+import browser
+import ../play { Play }
+import ./backdrop { Backdrop }
+import ./camera { Camera, Screen }
+import ./palette { Palette }
+import ./pebble { draw_pebble, draw_shadow }
+import ./pen { Pen }
+
+pub fn draw_scene(pen: Pen, backdrop: Backdrop, screen: Screen, palette: Palette, play: Play, detail: F64) {
+  camera = Camera(play.chase_pose(), screen)
+  backdrop.draw(pen, camera, palette, play, detail)
+  if play.run.ending is none {
+    below = play.run.water.surface_at(play.run.place(), play.water_seconds())
+    draw_shadow(pen, camera, play.run, below.height)
+    draw_pebble(pen, camera, palette, play.run)
+  }
+}

@@ -1,0 +1,61 @@
+// A run as it's watched: in slow motion, with a camera that follows the stone.
+import ./picture/camera { Pose }
+import ./rules/hop { to_seconds }
+import ./rules/run { Run }
+import ./rules/tilt { Tilt }
+import ./rules/vector { Vector }
+import ./rules/water { Water }
+
+// A real stone skips too quickly to steer, so the run goes at this share of its true speed.
+pub const slow_motion = 0.5
+
+pub type Play {
+  pub readonly run: Run,
+  // Real seconds since the stone was picked up, and since it stopped.
+  pub readonly clock: F64 = 0.0,
+  pub readonly seconds_since_end: F64 = 0.0,
+  // The part of a millisecond that's left over from the last frame.
+  spare_millis: F64 = 0.0,
+  // The camera takes a moment to catch up with these two.
+  followed_heading: F64 = 0.0,
+  followed_height: F64,
+}
+
+pub fn Play.new(water: Water) -> Play {
+  run = Run(water)
+  Play { run, followed_height: run.height() }
+}
+
+// Lets time pass before the throw.
+pub fn Play.wait(edit self, seconds: F64) { @clock += seconds }
+
+pub fn Play.advance(edit self, seconds: F64, push: Tilt) {
+  @clock += seconds
+  if @run.ending is not none {
+    @seconds_since_end += seconds
+    return
+  }
+
+  @spare_millis += 1000.0 * slow_motion * seconds
+  while @spare_millis >= 1.0 {
+    @run.tick(push)
+    @spare_millis -= 1.0
+  }
+
+  @followed_heading += (@run.heading() - @followed_heading) * (1.0 - (-3.5 * seconds).exp())
+  @followed_height += (@run.height() - @followed_height) * (1.0 - (-3.0 * seconds).exp())
+}
+
+// After the run the boats coast to a stop, so that none ever sails up a beach.
+pub fn Play.water_seconds(self) -> F64 {
+  to_seconds(@run.millis) + 10.0 * (slow_motion * @seconds_since_end / 10.0).tanh()
+}
+
+pub fn Play.chase_pose(self) -> Pose {
+  Pose {
+    place: @run.place() - Vector.toward(@followed_heading) * 5.6,
+    height: 2.5 + 0.8 * @followed_height,
+    heading: @followed_heading,
+    horizon: 0.3,
+  }
+}

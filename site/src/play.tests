@@ -1,0 +1,23 @@
+import ./picture/camera { Camera, Screen }
+import ./rules/lake { Lake }
+import ./rules/pilots { Pilot }
+
+fn played(frames_a_second: Int) -> Run {
+  var play = Play(Lake.heron.water)
+  while play.run.ending is none { play.advance(1.0 / F64(frames_a_second), Tilt { edge: 0.1 }) }
+  play.run
+}
+
+test "a run has the same touches at any frame rate" {
+  expect played(each(4, 30, 144)).touches == played(60).touches
+}
+
+test "the camera keeps the stone on the screen" {
+  screen = each(Screen { width: 1280.0, height: 800.0 }, Screen { width: 390.0, height: 800.0 })
+  var play = Play(each(Lake.heron, Lake.ferry, Lake.long).water)
+  while play.run.ending is none {
+    play.advance(0.05, Pilot.hunting.push(play.run))
+    stone = Camera(play.chase_pose(), screen).project(play.run.place(), height: play.run.height())
+    expect stone is some(at) and 0.35 < at.y / screen.height < 0.85
+  }
+}
