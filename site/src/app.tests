@@ -12,8 +12,8 @@ fn open_game() -> BrowserTab {
 
 test "the page opens on a warm sky over dark water" {
   tab = open_game()
-  sky = tab.color_at(css("canvas"), 300.0, 130.0)
-  water = tab.color_at(css("canvas"), 100.0, 520.0)
+  sky = tab.color_at(css("canvas"), 300.0, 110.0)
+  water = tab.color_at(css("canvas"), 100.0, 560.0)
   expect sky.r > 200 and sky.r > sky.b
   expect water.r < 100 and water.b > water.r
 }

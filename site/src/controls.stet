@@ -27,7 +27,9 @@ table push_of(code: Str) -> Tilt {
   else                   => Tilt {}
 }
 
-fn limited(tilt: Tilt) -> Tilt { Tilt { nose: tilt.nose.clamp(-1.0, 1.0), edge: tilt.edge.clamp(-1.0, 1.0) } }
+fn limited(tilt: Tilt) -> Tilt {
+  Tilt { nose: tilt.nose.clamp(-1.0, 1.0), edge: tilt.edge.clamp(-1.0, 1.0) }
+}
 
 pub fn steers(event: KeyEvent) -> Bool { push_of(event.code) != Tilt {} }
 pub fn hold_key(event: KeyEvent) { @held_keys.add(event.code) }

@@ -3,6 +3,7 @@ import ./picture/camera { Pose }
 import ./rules/hop { to_seconds }
 import ./rules/run { Run }
 import ./rules/tilt { Tilt }
+import ./rules/touch { Touch }
 import ./rules/vector { Vector }
 import ./rules/water { Water }
 
@@ -53,9 +54,14 @@ pub fn Play.water_seconds(self) -> F64 {
 
 pub fn Play.chase_pose(self) -> Pose {
   Pose {
-    place: @run.place() - Vector.toward(@followed_heading) * 5.6,
-    height: 2.5 + 0.8 * @followed_height,
+    place: @run.place() - Vector.toward(@followed_heading) * 6.8,
+    height: 3.5 + 0.8 * @followed_height,
     heading: @followed_heading,
-    horizon: 0.3,
+    horizon: 0.26,
   }
+}
+
+// How long ago a touch was, in real seconds.
+pub fn Play.age_of(self, touch: Touch) -> F64 {
+  to_seconds(@run.millis - touch.arrival.millis) / slow_motion + @seconds_since_end
 }

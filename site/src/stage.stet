@@ -40,7 +40,8 @@ fn fit_to_window(pen: Pen) -> Screen {
   (width, height) = Window.size()
   screen = Screen { width: F64(max(width, 1)), height: F64(max(height, 1)) }
   ratio = min(window.device_pixel_ratio, 2.0)
-  (columns, rows) = ((screen.width * ratio).to_int_clamped(), (screen.height * ratio).to_int_clamped())
+  (columns, rows) =
+    ((screen.width * ratio).to_int_clamped(), (screen.height * ratio).to_int_clamped())
   if pen.canvas.width != columns { pen.canvas.width = columns }
   if pen.canvas.height != rows { pen.canvas.height = rows }
   pen.set_transform(ratio, 0, 0, ratio, 0, 0)

@@ -1,7 +1,6 @@
 // The sky, the shores and the water that mirrors them.
 import browser
 import ../play { Play }
-import ../rules/water { Water }
 import ./camera { Camera }
 import ./palette { Palette }
 import ./pen { Pen }
@@ -25,7 +24,14 @@ fn hidden_pen() -> Pen {
 }
 
 // The water is worked out for about `pixel_count` pixels, and stretched to fit.
-pub fn Backdrop.draw(self, pen: Pen, camera: Camera, palette: Palette, play: Play, pixel_count: F64) {
+pub fn Backdrop.draw(
+  self,
+  pen: Pen,
+  camera: Camera,
+  palette: Palette,
+  play: Play,
+  pixel_count: F64,
+) {
   water = play.run.water
   (width, height) = (camera.screen.width, camera.screen.height - camera.horizon)
 
@@ -34,8 +40,18 @@ pub fn Backdrop.draw(self, pen: Pen, camera: Camera, palette: Palette, play: Pla
   columns: Side = (pixel_count.sqrt() * shape).to_int_clamped(1, 2048)
   rows: Side = (pixel_count.sqrt() / shape).to_int_clamped(1, 2048)
 
-  mirror = @reflect(camera, palette, water)
-  sheet = Sheet { columns, rows, camera, palette, water, seconds: play.water_seconds(), ripple_seconds: play.clock, mirror }
+  mirror = @reflect(camera, palette, play)
+  sheet = Sheet {
+    columns,
+    rows,
+    camera,
+    palette,
+    water,
+    seconds: play.water_seconds(),
+    ripple_seconds: play.clock,
+    mirror,
+  }
+
   image = ImageData(Uint8ClampedArray(shading.shade(@shader, sheet)), columns, sh: rows)
   if @sheet.canvas.width != columns { @sheet.canvas.width = columns }
   if @sheet.canvas.height != rows { @sheet.canvas.height = rows }
@@ -47,11 +63,11 @@ pub fn Backdrop.draw(self, pen: Pen, camera: Camera, palette: Palette, play: Pla
 }
 
 // A reflection is what a camera would see from as far below the water as ours is above it.
-fn Backdrop.reflect(self, camera: Camera, palette: Palette, water: Water) -> List<u8> {
+fn Backdrop.reflect(self, camera: Camera, palette: Palette, play: Play) -> List<u8> {
   below = Camera { ..camera, height: -camera.height, horizon: camera.focal_length }
   (across, down) = (F64(mirror_width) / camera.screen.width, F64(mirror_height) / below.horizon)
   @mirror.set_transform(across, 0, 0, down, 0, 0)
   draw_sky(@mirror, below, palette)
-  draw_shores(@mirror, below, palette, water.width)
+  draw_shores(@mirror, below, palette, play.run.water.width)
   @mirror.get_image_data(0, 0, mirror_width, mirror_height).data.list()
 }

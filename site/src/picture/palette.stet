@@ -15,6 +15,9 @@ pub fn Color.css(self, opacity: F64 = 1.0) -> Text {
   "rgb({@red.round()} {@green.round()} {@blue.round()} / {opacity.to_fixed(3)})"
 }
 
+// In every light, gold means a wake's lift.
+pub const gold = Color(0xffcf5c)
+
 pub data Palette {
   // The sky's colors, from the horizon up.
   haze: Color,
@@ -53,7 +56,7 @@ const sunset = Palette {
   trees: Color(0x1d2338),
   beach: Color(0x9a7466),
   depths: Color(0x0c2f45),
-  foam: Color(0xffe2b0),
+  foam: Color(0xe6dcef),
 }
 
 const morning = Palette {
@@ -69,7 +72,7 @@ const morning = Palette {
   trees: Color(0x17423f),
   beach: Color(0xc9b88f),
   depths: Color(0x07474f),
-  foam: Color(0xfff6d6),
+  foam: Color(0xffffff),
 }
 
 const moonrise = Palette {
@@ -85,7 +88,7 @@ const moonrise = Palette {
   trees: Color(0x070c1e),
   beach: Color(0x414c72),
   depths: Color(0x04101f),
-  foam: Color(0xffe7b8),
+  foam: Color(0xb4c4ea),
   has_stars: true,
 }
 

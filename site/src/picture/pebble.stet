@@ -8,9 +8,9 @@ import ./camera { Camera, Point }
 import ./palette { Color, Palette }
 import ./pen { Pen, fill_shape, glow }
 
-const radius = 0.34
-const thickness = 0.085
-const slate = Color(0x8d93a0)
+const radius = 0.42
+const thickness = 0.15
+const slate = Color(0x7c828f)
 
 // The stone's place and posture. `turn` is how far it has spun, in radians.
 data Pebble { place: Vector, height: F64, ahead: Vector, tilt: Tilt, turn: F64 }
@@ -19,13 +19,23 @@ pub fn draw_pebble(pen: Pen, camera: Camera, palette: Palette, run: Run) {
   // The true spin would be a blur. This slows from three turns a second as the spin fades.
   turn = F64(run.millis - run.hop.arc.start) * 0.036 * run.spin() + F64(run.touches.size)
   ahead = Vector.toward(run.heading())
-  pebble = Pebble { place: run.place(), height: run.height() + 0.08, ahead, tilt: run.stone.tilt, turn }
+  pebble = Pebble {
+    place: run.place(),
+    height: run.height() + 0.08,
+    ahead,
+    tilt: run.stone.tilt,
+    turn,
+  }
 
   // Slices from the bottom up make a rounded rim, which is lit from above.
   for slice in 0..=7 {
     level = F64(slice) / 3.5 - 1.0
-    shade = palette.depths.mix(slate.mix(palette.haze, 0.25), 0.3 + 0.1 * F64(slice))
-    fill_shape(pen, pebble.outline(camera, 1.0 - 0.2 * level * level, level), shade.css())
+    shade = palette.depths.mix(slate.mix(palette.haze, 0.25), 0.09 + 0.13 * F64(slice))
+    fill_shape(pen, pebble.outline(camera, 1.0 - 0.24 * level * level, level), shade.css())
+  }
+
+  if pebble.point(camera, 0.9 - turn, 0.3, 1.0) is some(at) {
+    glow(pen, at, 0.62 * radius * at.scale, palette.haze, 0.55, squash: 0.6)
   }
   draw_markings(pen, camera, palette, pebble)
 }
@@ -33,14 +43,21 @@ pub fn draw_pebble(pen: Pen, camera: Camera, palette: Palette, run: Run) {
 pub fn draw_shadow(pen: Pen, camera: Camera, run: Run, water_height: F64) {
   at = camera.project(run.place(), height: water_height) else return
   above = max(run.height() - water_height, 0.0)
-  glow(pen, at, radius * (1.7 + above) * at.scale, Color(0x020810), 0.8 / (1.0 + above), squash: 0.45)
+  glow(
+    pen,
+    at,
+    radius * (1.7 + above) * at.scale,
+    Color(0x020810),
+    0.8 / (1.0 + above),
+    squash: 0.45,
+  )
 }
 
 // A vein of quartz and a few specks show the spin.
 fn draw_markings(pen: Pen, camera: Camera, palette: Palette, pebble: Pebble) {
-  vein = [(0.55, 0.78), (1.5, 0.3), (2.6, 0.78), (2.75, 0.78), (1.55, 0.2), (0.42, 0.78)]
+  vein = [(0.5, 0.76), (1.0, 0.4), (2.0, 0.33), (2.7, 0.76), (2.15, 0.24), (0.85, 0.3)]
   corners = vein.map(((angle, reach)) => pebble.point(camera, angle, reach, 1.0))
-  fill_shape(pen, corners, palette.light.css(0.85))
+  fill_shape(pen, corners, palette.light.css(0.75))
   for (angle, reach) in [(3.9, 0.5), (4.5, 0.3), (5.2, 0.58)] {
     at = pebble.point(camera, angle, reach, 1.0) else continue
     glow(pen, at, 0.05 * at.scale, palette.depths, 0.55, squash: 0.7)

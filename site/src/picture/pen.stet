@@ -1,7 +1,8 @@
 // Shapes that several parts of the picture draw.
 import browser
 import math { tau }
-import ./camera { Point }
+import ../rules/vector { Vector }
+import ./camera { Camera, Point }
 import ./palette { Color }
 
 pub type Pen = CanvasRenderingContext2D
@@ -52,3 +53,10 @@ pub fn glow(pen: Pen, at: Point, radius: F64, color: Color, opacity: F64, squash
 pub fn scatter(index: Int, salt: F64) -> F64 {
   ((F64(index) * 12.9898 + salt * 78.233).sin() * 43758.5453).floor_mod(1.0)
 }
+
+// Adds a circle that lies flat on the water to the pen's path.
+pub fn trace_ring(pen: Pen, camera: Camera, middle: Vector, height: F64, radius: F64) {
+  trace_line(pen, circle.map(spoke => camera.project(middle + spoke * radius, height: height)))
+}
+
+const circle = List.filled_by(49, step => Vector.toward(7.5 * F64(step)))

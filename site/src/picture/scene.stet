@@ -2,14 +2,26 @@
 import browser
 import ../play { Play }
 import ./backdrop { Backdrop }
+import ./boats { draw_boats }
 import ./camera { Camera, Screen }
 import ./palette { Palette }
 import ./pebble { draw_pebble, draw_shadow }
 import ./pen { Pen }
+import ./splashes { draw_rings, draw_spray }
 
-pub fn draw_scene(pen: Pen, backdrop: Backdrop, screen: Screen, palette: Palette, play: Play, detail: F64) {
+pub fn draw_scene(
+  pen: Pen,
+  backdrop: Backdrop,
+  screen: Screen,
+  palette: Palette,
+  play: Play,
+  detail: F64,
+) {
   camera = Camera(play.chase_pose(), screen)
   backdrop.draw(pen, camera, palette, play, detail)
+  draw_rings(pen, camera, palette, play)
+  draw_boats(pen, camera, palette, play.run.water, play.water_seconds())
+  draw_spray(pen, camera, palette, play)
   if play.run.ending is none {
     below = play.run.water.surface_at(play.run.place(), play.water_seconds())
     draw_shadow(pen, camera, play.run, below.height)

@@ -6,7 +6,7 @@
 import ../rules/vector { Vector }
 import ../rules/water { Water }
 import ./camera { Camera }
-import ./palette { Color, Palette }
+import ./palette { Color, Palette, gold }
 import ./ripples { Ripples, walks }
 
 // The mirror is the scenery as the water sees it. Its bottom row is level, and its top row is 45
@@ -73,10 +73,10 @@ data Look {
   mirror_x: F64,
   mirror_y: F64,
   roughness: F64,
-  // How much of its color is reflection, and how much is foam. Flecks are foam on the ripples.
+  // How much of its color is reflection, and how much a wake's crest or the foam of chop.
   shine: F64,
+  crest: F64,
   foam: F64,
-  flecks: F64,
   // Meters from the water's edge, which are negative on the water.
   inland: F64,
 }
@@ -92,15 +92,17 @@ fn Sheet.look_at(self, row: Row, column: Int) -> Look {
 
   // Water mirrors almost everything at a glancing angle, and little when it faces the eye.
   glancing = 1.0 - (grazing + facing).clamp(0.0, 0.7)
-  elevation = (0.8 * grazing + 1.3 * facing).abs() + 0.12 * surface.chop + 0.04 * surface.wake
+
+  // The back of a wave would mirror the dark shore, which only makes the picture harder to read.
+  elevation = 0.8 * grazing + max(1.3 * facing, -0.35 * grazing) + 0.25 * surface.chop
   Look {
     top: (@camera.height - surface.height) * @rows_per_radian() / row.depth,
     mirror_x: F64(mirror_width) * (F64(column) / F64(@columns) - sideways * (0.2 + grazing)),
     mirror_y: F64(mirror_height) * (1.0 - elevation),
-    roughness: F64(mirror_height) * (0.012 + 0.1 * min(grazing, 0.4) + 0.12 * surface.chop),
+    roughness: F64(mirror_height) * (0.004 + 0.11 * min(grazing, 0.4) + 0.12 * surface.chop),
     shine: (0.16 + 0.78 * glancing * glancing) * (1.0 - 0.5 * surface.chop),
-    foam: surface.wake * surface.height * 6.5 + surface.chop * (surface.height * 12.0 - 0.2) - 0.35,
-    flecks: 0.12 + 0.42 * surface.chop,
+    crest: surface.wake * surface.height * 6.5 - 0.3,
+    foam: surface.chop * (0.3 + surface.height * 9.0),
     inland: max(place.y - @water.width, -place.y),
   }
 }
@@ -141,11 +143,13 @@ fn Sheet.color_of(self, look: Look, ripple: Vector) -> Color {
 
   // The sun is far brighter than the mirror can hold, so its reflection isn't dimmed as much.
   glare = reflected.red + reflected.green - 465.0
-  shine = if glare > 0.0 { min(look.shine + glare / 70.0, 1.0) } else { look.shine }
+  shine = if glare > 0.0 { min(look.shine + glare / 110.0, 1.0) } else { look.shine }
   var color = @palette.depths.mix(reflected, shine + 0.035 * ripple.y)
 
-  foam = look.foam + look.flecks * ripple.y
-  if foam > 0.0 { color = color.mix(@palette.foam, min(foam, 0.8)) }
+  crest = look.crest + 0.1 * ripple.y
+  if crest > 0.0 { color = color.mix(gold, min(crest, 0.85)) }
+  foam = look.foam * (1.0 + ripple.y) - 0.65
+  if foam > 0.0 { color = color.mix(@palette.foam, min(foam, 0.7)) }
   if look.inland > -1.0 {
     color = color.mix(@ground(look, ripple), min(look.inland + 1.0, 1.0))
   }

@@ -58,6 +58,11 @@ pub fn Touch.new(arrival: Arrival) -> Touch {
 
 pub fn Touch.is_skip(self) -> Bool { @outcome is :skipped(_) }
 
+// Whether a wake sent the stone off faster than it came.
+pub fn Touch.is_lift(self) -> Bool {
+  @outcome is :skipped(leaving) and leaving.speed > @arrival.motion.speed
+}
+
 fn rebound(arrival: Arrival) -> Motion {
   miss: Share = clumsiness(arrival.angle_to_water())
   chop: Share = arrival.surface.chop.clamp(0.0, 1.0)

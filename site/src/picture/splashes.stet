@@ -1,0 +1,74 @@
+// The rings and the spray that each touch leaves. Both are worked out from the touch's age alone.
+import browser
+import ../play { Play }
+import ../rules/touch { Touch }
+import ../rules/vector { Vector }
+import ./camera { Camera }
+import ./palette { Palette, gold }
+import ./pen { Pen, fill_circle, glow, scatter, trace_ring }
+
+const rings_per_touch = 4
+const spray_seconds = 1.3
+
+// How far a touch's rings spread before they fade, in meters.
+pub fn reach_of(touch: Touch) -> F64 {
+  if touch.is_skip() { 1.6 + 0.3 * touch.arrival.motion.speed } else { 7.0 }
+}
+
+// How far each ring has gone, as a share of its reach. New rings keep welling up as old ones fade.
+fn ring_shares(age: F64) -> List<F64> {
+  spread = 0.03 + 0.8 * (1.0 - (-age / 0.9).exp()) + 0.09 * age
+  List
+    .filled_by(rings_per_touch, ring => spread - F64(ring) / F64(rings_per_touch))
+    .filter(share => share > 0.0)
+    .map(share => share.floor_mod(1.0))
+}
+
+pub fn draw_rings(pen: Pen, camera: Camera, palette: Palette, play: Play) {
+  for touch in play.run.touches {
+    (place, height) = (touch.arrival.place, touch.arrival.surface.height)
+    depth = camera.depth_of(place)
+    if depth < -reach_of(touch) { continue }
+
+    color = if touch.is_lift() { gold } else { palette.light }
+    pen.line_width = (0.03 * camera.focal_length / max(depth, 5.0)).clamp(1.3, 3.0)
+    for share in ring_shares(play.age_of(touch)) {
+      pen.stroke_style = color.css(0.9 * (1.0 - share * share))
+      pen.begin_path()
+      trace_ring(pen, camera, place, height, reach_of(touch) * share * share.sqrt())
+      pen.stroke()
+    }
+  }
+}
+
+pub fn draw_spray(pen: Pen, camera: Camera, palette: Palette, play: Play) {
+  for index, touch in play.run.touches {
+    age = play.age_of(touch)
+    if age >= spray_seconds { continue }
+
+    color = if touch.is_lift() { gold } else { palette.light }
+    if camera.project(touch.arrival.place, height: touch.arrival.surface.height) is some(at) {
+      glow(pen, at, (0.7 + 2.0 * age) * at.scale, color, max(0.8 - 2.0 * age, 0.0), squash: 0.45)
+    }
+
+    fill = color.css(0.9 * (1.0 - age / spray_seconds))
+    for drop in 0..60 { draw_drop(pen, camera, touch, age, 60 * index + drop, fill) }
+  }
+}
+
+// A skip throws its spray forward in a fan, and a sinking throws it straight up.
+fn draw_drop(pen: Pen, camera: Camera, touch: Touch, age: F64, drop: Int, color: Str) {
+  motion = touch.arrival.motion
+  (forward, upward) = if touch.is_skip() { (0.3 * motion.speed, 1.9) } else { (0.0, 3.2) }
+  outward = Vector.toward(360.0 * scatter(drop, 1.0)) * (1.5 * scatter(drop, 2.0))
+  velocity = Vector.toward(motion.heading) * (forward * scatter(drop, 3.0)) + outward
+  rise = (upward * (0.3 + 0.7 * scatter(drop, 4.0)) - 2.45 * age) * age
+  if rise < 0.0 { return }
+
+  place = touch.arrival.place + velocity * age
+  at = camera.project(place, height: touch.arrival.surface.height + rise) else return
+  fill_circle(pen, at, min((0.006 + 0.016 * scatter(drop, 5.0)) * at.scale, 4.0), color)
+}
+
+expect ring_shares(0.0).size == 1 and ring_shares(2.0).size == 4 and ring_shares(600.0).size == 4
+expect ring_shares(0.5)[0] < ring_shares(1.0)[0]
