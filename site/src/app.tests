@@ -38,3 +38,15 @@ test "holding the nose down sinks the stone at its first touch" {
   wait(2s)
   expect tab.is_visible("Throw") and tab.texts(css("#meters")) == ["10 m"]
 }
+
+// A second after the throw, the first touch is 10.2 m ahead of the camera, which is 4.3 m up. That
+// puts it 302 pixels below the horizon.
+test "the marker shows where the stone will touch, and turns red if it would sink there" {
+  dives = each(false, true)
+  tab = open_game()
+  tab.click("Throw")
+  if dives { tab.key_down("down") }
+  wait(1s)
+  marker = tab.color_at(css("canvas"), 640.0, 510.0)
+  expect if dives { marker.r > 150 and marker.g < 100 } else { marker.g > 150 and marker.r < 140 }
+}

@@ -4,6 +4,7 @@ import ../play { Play }
 import ./backdrop { Backdrop }
 import ./boats { draw_boats }
 import ./camera { Camera, Screen }
+import ./guide { draw_guide }
 import ./palette { Palette }
 import ./pebble { draw_pebble, draw_shadow }
 import ./pen { Pen }
@@ -25,6 +26,7 @@ pub fn draw_scene(
   if play.run.ending is none {
     below = play.run.water.surface_at(play.run.place(), play.water_seconds())
     draw_shadow(pen, camera, play.run, below.height)
+    if play.run.millis > 0 { draw_guide(pen, camera, play.run) }
     draw_pebble(pen, camera, palette, play.run)
   }
 }

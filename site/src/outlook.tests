@@ -1,0 +1,27 @@
+import ./rules/surface { Surface }
+import ./rules/tilt { Tilt }
+import ./rules/touch { Arrival, Motion }
+import ./rules/vector { Vector }
+
+const wake_face = Surface { slope: Vector { y: 0.1763 }, wake: 1.0 }
+
+fn told(surface: Surface, nose: F64, edge: F64, speed: F64 = 12.0) -> (Outlook, Text) {
+  motion = Motion { speed, heading: 0.0, climb: -10.0, spin: 1.0 }
+  touch = Touch(Arrival { millis: 0, place: Vector {}, surface, motion, tilt: Tilt { nose, edge } })
+  (outlook_of(touch), advice_for(touch))
+}
+
+test "the advice says which way to tip the stone" {
+  expect told(Surface {}, 20.0, 10.0) == (:clean, "Clean")
+  expect told(Surface {}, 5.0, 10.0) == (:rough, "Nose up")
+  expect told(Surface {}, 50.0, 10.0) == (:sink, "Nose down")
+  expect told(Surface {}, 25.0, 25.0) == (:rough, "Lean left")
+  expect told(Surface {}, 25.0, -45.0) == (:sink, "Lean right")
+}
+
+test "the advice allows for the water, and for speed" {
+  expect told(wake_face, 30.0, 0.0) == (:lift, "Wake lift")
+  expect told(wake_face, 9.0, 0.0) == (:sink, "Nose up")
+  expect told(Surface { chop: 1.0 }, 20.0, 0.0) == (:rough, "Choppy")
+  expect told(Surface {}, 20.0, 0.0, speed: 3.0) == (:sink, "Too slow")
+}
