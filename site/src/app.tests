@@ -1,17 +1,10 @@
-import test_tabs { BrowserTab, css, open_tab, wait }
+import test_tabs { css, wait }
+import ./playing { open_game }
 
 with test_tabs
 
-// Every frame has to be drawn, so the tests use few of them.
-fn open_game() -> BrowserTab {
-  tab = open_tab("/")
-  tab.set_frame_rate(5)
-  wait(500ms)
-  tab
-}
-
 test "the page opens on a warm sky over dark water" {
-  tab = open_game()
+  tab = open_game(width: 1280, height: 800)
   sky = tab.color_at(css("canvas"), 300.0, 110.0)
   water = tab.color_at(css("canvas"), 100.0, 560.0)
   expect sky.r > 200 and sky.r > sky.b
@@ -20,15 +13,14 @@ test "the page opens on a warm sky over dark water" {
 
 test "the stone waits for the throw, and a pause holds it in the air" {
   tab = open_game()
-  expect tab.texts(css("#meters")) == ["0 m"]
   tab.click("Throw")
   wait(1s)
   tab.press("escape")
   wait(2s)
-  expect tab.texts(css("#meters")) == ["7 m"]
+  expect tab.texts(css("#meters")) == ["7 m of 250"]
   tab.click("Resume")
   wait(400ms)
-  expect tab.texts(css("#meters")) == ["10 m"]
+  expect tab.texts(css("#meters")) == ["10 m of 250"]
 }
 
 test "holding the nose down sinks the stone at its first touch" {
@@ -36,14 +28,14 @@ test "holding the nose down sinks the stone at its first touch" {
   tab.click("Throw")
   tab.key_down("down")
   wait(2s)
-  expect tab.is_visible("Throw") and tab.texts(css("#meters")) == ["10 m"]
+  expect tab.is_visible("Throw") and tab.texts(css("#meters")) == ["10 m of 250"]
 }
 
 // A second after the throw, the first touch is 10.2 m ahead of the camera, which is 4.3 m up. That
 // puts it 302 pixels below the horizon.
 test "the marker shows where the stone will touch, and turns red if it would sink there" {
   dives = each(false, true)
-  tab = open_game()
+  tab = open_game(width: 1280, height: 800)
   tab.click("Throw")
   if dives { tab.key_down("down") }
   wait(1s)

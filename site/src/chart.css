@@ -1,0 +1,24 @@
+.chart {
+  position: absolute;
+  right: 1rem;
+  bottom: 1rem;
+  width: auto;
+  height: min(46vh, 26rem);
+  border-radius: 0.8rem;
+  background: rgb(8 16 32 / 0.55);
+  fill: none;
+  stroke-linecap: round;
+  stroke-linejoin: round;
+  pointer-events: none;
+}
+
+.shore { stroke: #b9a184; stroke-width: 8 }
+.chop { fill: rgb(255 110 110 / 0.28); stroke: rgb(255 140 130 / 0.8); stroke-dasharray: 2 3 }
+.swell { fill: rgb(130 190 255 / 0.18) }
+.wake { stroke: #ffcf5c; stroke-width: 3 }
+.trail { stroke: rgb(255 255 255 / 0.7); stroke-width: 1.5 }
+.stone { fill: white }
+
+@media (max-width: 640px) {
+  .chart { right: 0.6rem; bottom: 7.6rem; height: 25vh }
+}

@@ -1,0 +1,59 @@
+import test_tabs { css, wait }
+import ./playing { dial, throw_stone }
+
+with test_tabs
+
+test "each key tips the stone its own way" {
+  (key, nose, edge) = each(
+    ("up", 1.0, 0.0),
+    ("w", 1.0, 0.0),
+    ("down", -1.0, 0.0),
+    ("s", -1.0, 0.0),
+    ("left", 0.0, -1.0),
+    ("a", 0.0, -1.0),
+    ("right", 0.0, 1.0),
+    ("d", 0.0, 1.0),
+  )
+  tab = throw_stone()
+  tab.key_down(key)
+  wait(600ms)
+  expect (dial(tab).0 - 19.0) * nose + dial(tab).1 * edge > 8.0
+}
+
+test "two keys for one direction push no harder, and letting one go leaves the other" {
+  alone = throw_stone()
+  alone.key_down("right")
+  wait(1s)
+  expected = dial(alone)
+  alone.close()
+
+  tab = throw_stone()
+  tab.key_down("right")
+  tab.key_down("d")
+  wait(400ms)
+  tab.key_up("d")
+  wait(600ms)
+  expect dial(tab) == expected
+}
+
+test "a drag tips the stone until it's let go" {
+  tab = throw_stone()
+  tab.point_at(css("canvas"), 300.0, 500.0)
+  tab.pointer_down()
+  tab.point_at(css("canvas"), 200.0, 440.0)
+  wait(600ms)
+  expect dial(tab).0 > 27.0 and dial(tab).1 < -6.0 and tab.count(css(".joystick")) == 1
+  tab.pointer_up()
+  expect tab.count(css(".joystick")) == 0
+}
+
+test "leaving the tab pauses the run, and lets go of the keys" {
+  tab = throw_stone()
+  tab.key_down("down")
+  tab.hide()
+  wait(5s)
+  tab.show()
+  tab.click("Resume")
+  wait(1s)
+  expect dial(tab) == (19.0, 0.0)
+}

@@ -1,0 +1,82 @@
+// What the player reads while the stone is flying.
+import ./controls { full_drag }
+import ./outlook { Outlook, advice_for, outlook_of }
+import ./rules/run { Run }
+import ./rules/touch { Touch }
+import ./rules/verdict { best_nose, steepest_edge, steepest_nose }
+
+pub view Score(run: Run) {
+  <div class="score">
+    <p id="skips">
+      <strong key={run.skips()}>"{run.skips()}"</strong>
+      if run.skips() == 1 { " skip" } else { " skips" }
+    </p>
+    <p id="meters">"{run.meters()} m" <span>" of {run.water.width.to_fixed(0)}"</span></p>
+  </div>
+}
+
+pub view Instruments(run: Run) {
+  live coming = run.forecast()
+
+  <div class="instruments">
+    if @coming is some(touch) {
+      <p id="advice" style.color={outlook_of(touch).color}>{advice_for(touch)}</p>
+    } else if run.hop.obstacle == :boat {
+      <p id="advice" style.color={Outlook.sink.color}>"Boat!"</p>
+    }
+    <Gauge
+      label="Speed"
+      reading="{run.speed().to_fixed(1)} m/s"
+      share={run.speed() / 20.0}
+      is_low={run.speed() < 6.0}
+    />
+    <Dial coming={@coming}/>
+    <Gauge
+      label="Spin"
+      reading="{(100.0 * run.spin()).to_fixed(0)}%"
+      share={run.spin()}
+      is_low={run.spin() < 0.43}
+    />
+  </div>
+}
+
+view Gauge(label: Str, reading: Str, share: F64, is_low: Bool) {
+  <div class="gauge" class.low={is_low}>
+    <span>{label}</span>
+    <b>{reading}</b>
+    <div><i style.width="{(100.0 * min(share, 1.0)).round()}%"></i></div>
+  </div>
+}
+
+// The dot is the stone's angle to the water where it will land, and moves the way that the keys
+// point. A dot outside the box sinks the stone. One unit is one degree.
+view Dial(coming: Touch?) {
+  <svg class="dial" viewBox="-50 -55 100 65" role="img" aria-label="Angle to the water">
+    <rect
+      x={-steepest_edge}
+      y={-steepest_nose}
+      width={2.0 * steepest_edge}
+      height={steepest_nose}
+      rx="3"
+    />
+    <ellipse cx="0" cy={-best_nose} rx="17.9" ry="11.2"/>
+    <path d="M-4 {-best_nose}h8M0 {-best_nose - 4.0}v8"/>
+    if coming is some(touch) {
+      angle = touch.arrival.angle_to_water()
+      <circle
+        cx={angle.edge.clamp(-45.0, 45.0).round_to(1)}
+        cy={-angle.nose.clamp(-5.0, 50.0).round_to(1)}
+        r="4.5"
+        fill={outlook_of(touch).color}
+      />
+    }
+  </svg>
+}
+
+pub view Joystick() {
+  if controls.stick is some(stick) {
+    <div class="joystick" style.left="{stick.x}px" style.top="{stick.y}px">
+      <i style.translate="{stick.push.edge * full_drag}px {-stick.push.nose * full_drag}px"></i>
+    </div>
+  }
+}

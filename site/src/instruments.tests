@@ -1,0 +1,37 @@
+import test_tabs { css, wait }
+import ./playing { dial, throw_stone }
+
+with test_tabs
+
+test "the figures follow the stone through its first skip" {
+  // Half a second of the run's time has passed, and the stone is 0.05 m below the hand.
+  tab = throw_stone()
+  wait(1s)
+  expect tab.texts(css(".score p")) == ["0 skips", "7 m of 250"]
+  expect tab.texts(css(".gauge b")) == ["15.0 m/s", "100%"]
+  expect dial(tab) == (19.0, 0.0) and tab.texts(css("#advice")) == ["Clean"]
+
+  // It lands at 15.58 m/s and keeps 96.8% of that, and at 1 s it's 0.35 m up, at 14.8 m.
+  wait(1s)
+  expect tab.texts(css(".score p")) == ["1 skip", "14 m of 250"]
+  expect tab.texts(css(".gauge b")) == ["14.8 m/s", "98%"]
+}
+
+test "the advice says how to undo a bad angle" {
+  (key, advice) = each(("down", "Nose up"), ("up", "Nose down"), ("left", "Lean right"))
+  tab = throw_stone()
+  tab.key_down(key)
+  wait(1200ms)
+  expect tab.texts(css("#advice")) == [advice]
+}
+
+test "the map shows the lake, the trail and the stone" {
+  tab = throw_stone()
+  wait(2s)
+  expect tab.count(css(".chart .wake")) == 3 and tab.count(css(".chart .chop")) == 3
+  expect tab.attribute(css(".trail"), "points") == "0.0,0.0 0.0,10.8 0.0,14.8"
+  expect tab.attribute(css(".stone"), "transform") == "translate(0 14.8) rotate(0)"
+
+  // The first boat starts at x = 16.6, and has gone 1.3 m to the right.
+  expect tab.count(css(`.wake[points="-13.1,57.0 17.9,46.0 -13.1,35.0"]`)) == 1
+}
