@@ -1,6 +1,7 @@
 // The canvas, and the loop that moves the game on and draws it.
 import browser
 import ./controls
+import ./detail { Detail }
 import ./game
 import ./picture/backdrop { Backdrop }
 import ./picture/camera { Screen }
@@ -26,12 +27,17 @@ pub view Stage() {
 fn animate(canvas: HTMLCanvasElement) {
   pen = canvas.get_context("2d", alpha: false) else return
   backdrop = Backdrop()
+  var detail = Detail()
   var last_frame = await Window.next_frame()
   loop {
     now = await Window.next_frame()
     game.advance(min(now - last_frame, longest_frame_millis) / 1000.0)
     last_frame = now
-    draw_scene(pen, backdrop, fit_to_window(pen), palette_of(game.lake), game.play, 160_000.0)
+
+    started = Clock.monotonic()
+    screen = fit_to_window(pen)
+    draw_scene(pen, backdrop, screen, palette_of(game.lake), game.play, detail.pixels_for(screen))
+    detail.adjust(F64((Clock.monotonic() - started).ms()))
   }
 }
 
