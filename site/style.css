@@ -7,4 +7,6 @@
 body { margin: 0; overflow: hidden; background: #0c1626 }
 main { position: fixed; inset: 0; overflow: hidden }
 canvas { position: absolute; inset: 0; width: 100%; height: 100%; max-width: none; touch-action: none }
-main > button { position: absolute; top: 1rem; right: 1rem }
+
+.toolbar { position: absolute; top: 0.8rem; right: 0.8rem; display: flex; gap: 0.5rem }
+.toolbar button { width: 2.6rem; height: 2.6rem; border: 0; border-radius: 50%; background: rgb(8 16 32 / 0.5); color: white }

@@ -1,5 +1,7 @@
 // A game in which the player steers a skipping stone across a reservoir.
+import icons { Icon }
 import site
+import ./cards { Paused, Result, Welcome }
 import ./chart { Chart }
 import ./controls
 import ./game
@@ -11,16 +13,25 @@ const config = site.Config { wasm: ["site/src/picture/shading"] }
 view Page() {
   <main class="dark" on.keydown={press(event)} on.keyup={controls.release_key(event)}>
     <Stage/>
-    if game.phase != :ready { <Score run={game.play.run}/> }
     if game.phase is :flying | :paused {
+      <Score run={game.play.run}/>
       <Instruments run={game.play.run}/>
       <Chart run={game.play.run} seconds={game.play.water_seconds()}/>
-      <Joystick/>
     }
+    <div class="toolbar">
+      if game.phase == :flying {
+        <button class="icon" aria-label="Pause" on.click={game.pause()}>
+          <Icon name={icons.pause}/>
+        </button>
+      }
+    </div>
     match game.phase {
-      :ready | :over => <button autofocus on.click={game.throw()}>"Throw"</button>
-      :paused => <button autofocus on.click={game.resume()}>"Resume"</button>
-      :flying => <button on.click={game.pause()}>"Pause"</button>
+      :ready => <Welcome/>
+      :flying => <Joystick/>
+      :paused => <Paused/>
+      :over => if game.play.run.ending is some(ending) and game.play.seconds_since_end > 1.0 {
+        <Result run={game.play.run} ending={ending}/>
+      }
     }
   </main>
 }

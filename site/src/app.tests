@@ -1,14 +1,14 @@
 import test_tabs { css, wait }
-import ./playing { open_game }
+import ./playing { open_game, throw_stone }
 
 with test_tabs
 
 test "the page opens on a warm sky over dark water" {
   tab = open_game(width: 1280, height: 800)
-  sky = tab.color_at(css("canvas"), 300.0, 110.0)
-  water = tab.color_at(css("canvas"), 100.0, 560.0)
+  sky = tab.color_at(css("canvas"), 300.0, 215.0)
+  water = tab.color_at(css("canvas"), 100.0, 330.0)
   expect sky.r > 200 and sky.r > sky.b
-  expect water.r < 100 and water.b > water.r
+  expect water.r < 110 and water.b > water.r
 }
 
 test "the stone waits for the throw, and a pause holds it in the air" {
@@ -23,12 +23,24 @@ test "the stone waits for the throw, and a pause holds it in the air" {
   expect tab.texts(css("#meters")) == ["10 m of 250"]
 }
 
-test "holding the nose down sinks the stone at its first touch" {
-  tab = open_game()
-  tab.click("Throw")
+test "holding the nose down sinks the stone at its first touch, and it can be thrown again" {
+  tab = throw_stone()
   tab.key_down("down")
+  wait(3s)
+  tab.key_up("down")
+  expect tab.texts(css("h2")) == ["It dug in"] and tab.texts(css("dd")) == ["0", "10", "0"]
+  tab.press("space")
   wait(2s)
-  expect tab.is_visible("Throw") and tab.texts(css("#meters")) == ["10 m of 250"]
+  expect tab.texts(css(".score p")) == ["1 skip", "14 m of 250"]
+}
+
+test "giving up goes back to the beach with a fresh stone" {
+  tab = throw_stone()
+  wait(2s)
+  tab.click("Pause")
+  tab.click("Give up")
+  tab.click("Throw")
+  expect tab.texts(css(".score p")) == ["0 skips", "0 m of 250"]
 }
 
 // A second after the throw, the first touch is 10.2 m ahead of the camera, which is 4.3 m up. That

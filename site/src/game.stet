@@ -9,8 +9,13 @@ pub var phase = Phase.ready
 pub var lake = Lake.heron
 pub var play = Play(Lake.heron.water)
 
+pub fn pick_up_stone() {
+  @play = Play(@lake.water)
+  @phase = :ready
+}
+
 pub fn throw() {
-  if @phase != :ready { @play = Play(@lake.water) }
+  if @phase != :ready { pick_up_stone() }
   @phase = :flying
 }
 

@@ -1,5 +1,6 @@
 // A run as it's watched: in slow motion, with a camera that follows the stone.
 import ./picture/camera { Pose }
+import ./rules/easing { ease }
 import ./rules/hop { to_seconds }
 import ./rules/run { Run }
 import ./rules/tilt { Tilt }
@@ -52,12 +53,14 @@ pub fn Play.water_seconds(self) -> F64 {
   to_seconds(@run.millis) + 10.0 * (slow_motion * @seconds_since_end / 10.0).tanh()
 }
 
+// The camera starts low, under a wide sky, and rises as the stone sets off.
 pub fn Play.chase_pose(self) -> Pose {
+  risen = ease(to_seconds(@run.millis) / 0.4)
   Pose {
     place: @run.place() - Vector.toward(@followed_heading) * 6.8,
-    height: 3.5 + 0.8 * @followed_height,
+    height: 1.5 + 2.0 * risen + 0.8 * @followed_height,
     heading: @followed_heading,
-    horizon: 0.26,
+    horizon: 0.39 - 0.13 * risen,
   }
 }
 

@@ -4,7 +4,8 @@ import ./controls
 import ./detail { Detail }
 import ./game
 import ./picture/backdrop { Backdrop }
-import ./picture/camera { Screen }
+import ./picture/camera { Camera, Screen }
+import ./picture/overview { pose_for }
 import ./picture/palette { palette_of }
 import ./picture/pen { Pen }
 import ./picture/scene { draw_scene }
@@ -36,7 +37,9 @@ fn animate(canvas: HTMLCanvasElement) {
 
     started = Clock.monotonic()
     screen = fit_to_window(pen)
-    draw_scene(pen, backdrop, screen, palette_of(game.lake), game.play, detail.pixels_for(screen))
+    is_calm = Window.matches_media("(prefers-reduced-motion: reduce)")
+    camera = Camera(pose_for(game.play, screen, is_calm), screen)
+    draw_scene(pen, backdrop, camera, palette_of(game.lake), game.play, detail.pixels_for(screen))
     detail.adjust(F64((Clock.monotonic() - started).ms()))
   }
 }

@@ -33,7 +33,7 @@ pub fn Backdrop.draw(
   pixel_count: F64,
 ) {
   water = play.run.water
-  (width, height) = (camera.screen.width, camera.screen.height - camera.horizon)
+  (width, height) = (camera.screen.width, camera.screen.height - camera.water_top())
 
   // Ripples lie across the screen, so rows matter more than columns.
   shape = (0.6 * width / height).sqrt()
@@ -58,7 +58,7 @@ pub fn Backdrop.draw(
   @sheet.put_image_data(image, 0, 0)
 
   draw_sky(pen, camera, palette)
-  pen.draw_image(@sheet.canvas, 0, camera.horizon, width, height)
+  pen.draw_image(@sheet.canvas, 0, camera.water_top(), width, height)
   draw_shores(pen, camera, palette, water.width)
 }
 

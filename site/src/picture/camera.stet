@@ -35,6 +35,9 @@ pub fn Camera.new(pose: Pose, screen: Screen) -> Camera {
   }
 }
 
+// Where the water begins on the screen. From high up, the horizon may be above the top.
+pub fn Camera.water_top(self) -> F64 { max(@horizon, 0.0) }
+
 pub fn Camera.depth_of(self, place: Vector) -> F64 { (place - @place).dot(@ahead) }
 
 // Returns none for a point that's behind the camera.

@@ -65,7 +65,7 @@ const morning = Palette {
   high_sky: Color(0x6cb0d6),
   zenith: Color(0x2d6fae),
   light: Color(0xfffdf0),
-  light_heading: -22.0,
+  light_heading: 24.0,
   light_elevation: 13.0,
   cloud: Color(0xffffff),
   hills: Color(0x3f7482),
@@ -81,7 +81,7 @@ const moonrise = Palette {
   high_sky: Color(0x1b2858),
   zenith: Color(0x0b1230),
   light: Color(0xf2f4ff),
-  light_heading: -6.0,
+  light_heading: 9.0,
   light_elevation: 11.0,
   cloud: Color(0x7d8fc0),
   hills: Color(0x161f45),

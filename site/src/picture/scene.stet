@@ -3,7 +3,7 @@ import browser
 import ../play { Play }
 import ./backdrop { Backdrop }
 import ./boats { draw_boats }
-import ./camera { Camera, Screen }
+import ./camera { Camera }
 import ./guide { draw_guide }
 import ./palette { Palette }
 import ./pebble { draw_pebble, draw_shadow }
@@ -13,12 +13,11 @@ import ./splashes { draw_rings, draw_spray }
 pub fn draw_scene(
   pen: Pen,
   backdrop: Backdrop,
-  screen: Screen,
+  camera: Camera,
   palette: Palette,
   play: Play,
   detail: F64,
 ) {
-  camera = Camera(play.chase_pose(), screen)
   backdrop.draw(pen, camera, palette, play, detail)
   draw_rings(pen, camera, palette, play)
   draw_boats(pen, camera, palette, play.run.water, play.water_seconds())

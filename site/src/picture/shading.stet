@@ -16,7 +16,7 @@ pub const mirror_height = 200
 
 pub type Side = Int where 0 <= it <= 4096
 
-// What to shade. The pixels cover the screen from the horizon down.
+// What to shade. The pixels cover the screen from the water's top down.
 pub data Sheet {
   columns: Side,
   rows: Side,
@@ -51,7 +51,8 @@ export fn shade(shader: Shader, sheet: Sheet) -> List<u8> {
 data Row { depth: F64, left: Vector, step: Vector, water: Water }
 
 fn Sheet.row(self, index: Int) -> Row {
-  depth = @camera.height * @rows_per_radian() / (F64(index) + 0.5)
+  y = @camera.water_top() + (F64(index) + 0.5) * @row_height()
+  depth = @camera.height * @camera.focal_length / (y - @camera.horizon)
   (left, right) = (@camera.place_at(0.0, depth), @camera.place_at(@camera.screen.width, depth))
   Row {
     depth,
@@ -61,9 +62,7 @@ fn Sheet.row(self, index: Int) -> Row {
   }
 }
 
-fn Sheet.rows_per_radian(self) -> F64 {
-  @camera.focal_length * F64(@rows) / (@camera.screen.height - @camera.horizon)
-}
+fn Sheet.row_height(self) -> F64 { (@camera.screen.height - @camera.water_top()) / F64(@rows) }
 
 // How the water looks at one spot, before the ripples are added.
 data Look {
@@ -86,6 +85,7 @@ Look is vector
 fn Sheet.look_at(self, row: Row, column: Int) -> Look {
   place = row.left + row.step * F64(column)
   surface = row.water.surface_at(place, @seconds)
+  y = @camera.horizon + (@camera.height - surface.height) * @camera.focal_length / row.depth
   grazing = @camera.height / row.depth
   facing = surface.slope.dot(@camera.ahead)
   sideways = surface.slope.dot(@camera.ahead.turned_right())
@@ -96,7 +96,7 @@ fn Sheet.look_at(self, row: Row, column: Int) -> Look {
   // The back of a wave would mirror the dark shore, which only makes the picture harder to read.
   elevation = 0.8 * grazing + max(1.3 * facing, -0.35 * grazing) + 0.25 * surface.chop
   Look {
-    top: (@camera.height - surface.height) * @rows_per_radian() / row.depth,
+    top: (y - @camera.water_top()) / @row_height(),
     mirror_x: F64(mirror_width) * (F64(column) / F64(@columns) - sideways * (0.2 + grazing)),
     mirror_y: F64(mirror_height) * (1.0 - elevation),
     roughness: F64(mirror_height) * (0.004 + 0.11 * min(grazing, 0.4) + 0.12 * surface.chop),
@@ -151,16 +151,22 @@ fn Sheet.color_of(self, look: Look, ripple: Vector) -> Color {
   foam = look.foam * (1.0 + ripple.y) - 0.65
   if foam > 0.0 { color = color.mix(@palette.foam, min(foam, 0.7)) }
   if look.inland > -1.0 {
-    color = color.mix(@ground(look, ripple), min(look.inland + 1.0, 1.0))
+    @shore_color(color, look.inland + 0.06 * ripple.y, ripple)
+  } else {
+    color
   }
-
-  color
 }
 
-// The beach gives way to grass.
-fn Sheet.ground(self, look: Look, ripple: Vector) -> Color {
-  grass = ((look.inland - 12.0) / 10.0 + 0.1 * ripple.x).clamp(0.0, 1.0)
-  @palette.beach.mix(@palette.trees, 0.1 + 0.04 * ripple.y + 0.8 * grass)
+// The shallows give way to a line of foam, then a beach, and then grass.
+fn Sheet.shore_color(self, water: Color, inland: F64, ripple: Vector) -> Color {
+  if inland < 0.0 {
+    return water.mix(@palette.beach, 0.35 * max(inland + 1.0, 0.0))
+  }
+
+  if inland < 0.06 { return water.mix(@palette.foam, 0.55) }
+  wet = 0.3 * max(1.0 - inland, 0.0)
+  grass = ((inland - 10.0) / 10.0 + 0.1 * ripple.x).clamp(0.0, 1.0)
+  @palette.beach.mix(@palette.trees, 0.2 + 0.03 * ripple.x + wet + 0.7 * grass)
 }
 
 fn put(edit pixels: [u8], index: Int, color: Color) {

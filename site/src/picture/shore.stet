@@ -12,8 +12,7 @@ pub fn draw_shores(pen: Pen, camera: Camera, palette: Palette, width: F64) {
     setback = 26.0 + 16.0 * F64(row)
     draw_woods(pen, camera, palette, width + setback, row)
 
-    // From above the beach, the trees behind it would only be in the way.
-    if camera.ahead.y < 0.4 { draw_woods(pen, camera, palette, -setback, row) }
+    draw_woods(pen, camera, palette, -setback, row)
   }
 }
 
@@ -21,9 +20,12 @@ fn draw_woods(pen: Pen, camera: Camera, palette: Palette, y: F64, row: Int) {
   pen.begin_path()
   for tree in -trees_each_way..trees_each_way {
     // Trees stand further apart, and are drawn wider, where they're only ever seen from far off.
-    spacing = 2.6 + 0.012 * F64(tree.abs())
+    spacing = 2.6 + 0.00016 * F64(tree * tree)
     x = (F64(tree) + scatter(tree, F64(row))) * spacing
     foot = camera.project(Vector { x, y: y + 8.0 * scatter(tree, 8.0) }) else continue
+
+    // A tree that's right under the camera would only be in the way.
+    if foot.scale > 30.0 { continue }
     if foot.x < -80.0 or foot.x > camera.screen.width + 80.0 { continue }
 
     stand = 1.0 + 0.3 * (x / 37.0 + 2.0 * F64(row)).sin()

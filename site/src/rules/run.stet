@@ -100,6 +100,7 @@ pub fn Run.speed(self) -> F64 { @hop.arc.speed_at_height(@height()) }
 pub fn Run.spin(self) -> F64 { @hop.arc.motion.spin }
 pub fn Run.heading(self) -> F64 { @hop.arc.motion.heading }
 pub fn Run.skips(self) -> Int { @touches.count(touch => touch.is_skip()) }
+pub fn Run.lifts(self) -> Int { @touches.count(touch => touch.is_lift()) }
 
 // How far across the stone is, in whole meters. Only a stone on the far shore has gone all the way.
 pub fn Run.meters(self) -> Int {

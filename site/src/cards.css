@@ -1,0 +1,67 @@
+.title { position: absolute; inset: 4vh 4rem auto; text-align: center; text-shadow: 0 2px 18px rgb(24 14 48 / 0.75); pointer-events: none }
+h1 { margin: 0; font: 400 clamp(1.7rem, min(5.4vw, 8vh), 4rem) / 1.05 var(--font-heading); color: white }
+.title p { margin: 0.4rem 0 0; font-size: clamp(0.95rem, 2vw, 1.25rem); color: white }
+h2 { margin: 0; font: 400 1.8rem / 1.15 var(--font-heading) }
+
+.panel {
+  position: absolute;
+  inset: auto 1rem 1rem;
+  display: grid;
+  gap: 0.9rem;
+  margin-inline: auto;
+  padding: 1.1rem 1.4rem;
+  border: 1px solid rgb(255 255 255 / 0.1);
+  border-radius: 1.1rem;
+  background: rgb(8 16 32 / 0.8);
+  box-sizing: border-box;
+}
+
+button { min-height: 2.6rem; padding-inline: 1.1rem; font-size: 1rem; justify-content: center }
+button.primary { font-weight: 700 }
+
+.how { display: grid; gap: 0.45rem; margin: 0; padding: 0; list-style: none; font-size: 0.95rem; line-height: 1.3 }
+.how li { display: grid; grid-template-columns: 3.4rem 1fr; gap: 0.6rem; align-items: center; margin: 0 }
+.how span { display: flex; justify-content: center; gap: 0.2rem; font-weight: 700 }
+.how kbd { min-width: 1.5rem; font-size: 0.95rem; text-align: center; color: white; border: 1px solid rgb(255 255 255 / 0.35) }
+.how i { width: 2rem; height: 0.8rem; border: 2px solid; border-radius: 50%; background: color-mix(in srgb, currentColor 50%, transparent) }
+.gold, .lifts { color: #ffcf5c }
+.red { color: #ff4d5e }
+.how .touch { display: none }
+
+@media (pointer: coarse) {
+  .how .touch { display: grid }
+  .how .keys { display: none }
+}
+
+.welcome { max-width: 58rem; grid-template-columns: 1fr 14rem; align-items: center; column-gap: 2rem }
+.paused { inset: 50% 1rem auto; translate: 0 -50%; max-width: 30rem }
+
+/* This has to fit in the room that picture/overview.stet leaves for it. */
+.result { max-width: 58rem; grid-template-columns: 1fr auto auto; align-items: center; column-gap: 2rem; animation: rise 0.7s ease-out }
+.result p { margin: 0.2rem 0 0; color: #c6d0e0; font-size: 0.95rem; line-height: 1.3 }
+dl { display: flex; gap: 1.6rem; margin: 0; text-align: center }
+dl div { display: flex; flex-direction: column-reverse }
+dt { color: #c6d0e0; font-size: 0.72rem; letter-spacing: 0.08em; text-transform: uppercase }
+dd { margin: 0; font: 2.2rem / 1.1 var(--font-heading) }
+.choices { display: grid; gap: 0.5rem }
+
+@keyframes rise { from { opacity: 0; translate: 0 1.5rem } }
+
+@media (max-width: 640px) {
+  .title { inset: 3.6rem 1rem auto }
+  .panel { grid-template-columns: 1fr; gap: 0.7rem; padding: 0.9rem 1rem }
+  .result { text-align: center }
+  dl { justify-content: center }
+  .choices { grid-auto-flow: column }
+}
+
+@media (max-height: 520px) {
+  .panel { bottom: 0.5rem; padding: 0.6rem 1rem; column-gap: 1rem }
+  .paused { bottom: auto }
+  h2, dd { font-size: 1.4rem }
+  .how, .result p { font-size: 0.82rem }
+}
+
+@media (prefers-reduced-motion: reduce) {
+  .result { animation: none }
+}

@@ -1,0 +1,83 @@
+// The view at the end of a run, which pulls back until it holds every ring.
+import ../play { Play }
+import ../rules/easing { ease }
+import ../rules/run { Run }
+import ../rules/vector { Vector }
+import ./camera { Camera, Pose, Screen }
+import ./splashes { reach_of }
+
+const margin = 18.0
+
+// The camera watches the last splash for a moment before it rises.
+const pause_seconds = 0.7
+const rise_seconds = 2.6
+
+pub fn pose_for(play: Play, screen: Screen, is_calm: Bool) -> Pose {
+  chase = play.chase_pose()
+  progress = (play.seconds_since_end - pause_seconds) / rise_seconds
+  if progress <= 0.0 { return chase }
+
+  wide = overview(play.run, screen)
+  if is_calm { return wide }
+
+  // The stone may have turned right round, and the camera should take the short way back.
+  turns = ((chase.heading - wide.heading) / 360.0).round()
+  start = Pose { ..chase, heading: chase.heading - 360.0 * turns }
+  start + (wide - start) * ease(progress)
+}
+
+// How much of the foot of the screen is left for the result.
+pub fn result_height(screen: Screen) -> F64 {
+  if screen.width <= 640.0 {
+    min(300.0, 0.55 * screen.height)
+  } else {
+    min(170.0, 0.4 * screen.height)
+  }
+}
+
+// Finds the lowest camera that sees it all. A wide screen looks at the trail from one side, and a
+// tall one looks down along it.
+fn overview(run: Run, screen: Screen) -> Pose {
+  (slant, horizon) = if screen.width > screen.height { (70.0, 0.17) } else { (10.0, -0.4) }
+  heading = run.place().heading() + slant
+  outline = outline_of(run)
+  var height = 6.0
+  loop {
+    if framed(outline, Pose { place: Vector {}, height, heading, horizon }, screen) is some(pose) {
+      return pose
+    }
+
+    height *= 1.03
+  }
+}
+
+// The corners of a square round each touch's rings, and where the stone stopped.
+fn outline_of(run: Run) -> List<Vector> {
+  corners = [(1.0, 1.0), (1.0, -1.0), (-1.0, 1.0), (-1.0, -1.0)]
+  [run.place()] + run.touches.flat_map(touch => {
+    corners.map(((x, y)) => touch.arrival.place + Vector { x, y } * reach_of(touch))
+  })
+}
+
+// Slides the camera back until the nearest place is just above the result, and then sideways.
+// Returns none if the places don't all fit on the screen from this height.
+fn framed(places: [Vector], pose: Pose, screen: Screen) -> Pose? {
+  camera = Camera(pose, screen)
+  right = camera.ahead.turned_right()
+  room_below = max(screen.height - result_height(screen) - margin - camera.horizon, 1.0)
+  depths = places.map(place => camera.depth_of(place))
+  back = camera.focal_length * pose.height / room_below - (depths.min() else 0.0)
+  top = camera.horizon + camera.focal_length * pose.height / (back + (depths.max() else 0.0))
+  if top < 0.08 * screen.height { return none }
+
+  spread = max(screen.width / 2.0 - margin, 1.0) / camera.focal_length
+  var leftmost = -F64.infinity(), rightmost = F64.infinity()
+  for place in places {
+    room_beside = spread * (camera.depth_of(place) + back)
+    leftmost = max(leftmost, place.dot(right) - room_beside)
+    rightmost = min(rightmost, place.dot(right) + room_beside)
+  }
+
+  if leftmost > rightmost { return none }
+  Pose { ..pose, place: right * ((leftmost + rightmost) / 2.0) - camera.ahead * back }
+}
