@@ -37,6 +37,11 @@ pub data Palette {
   has_stars: Bool = false,
 }
 
+// Hills are paler the further off they are. `nearness` is from 0 to 1.
+pub fn Palette.hills_at(self, nearness: F64) -> Color {
+  @low_sky.mix(@haze, 0.3).mix(@hills, 0.3 + 0.55 * nearness)
+}
+
 pub table palette_of(lake: Lake) -> Palette {
   :heron => sunset
   :ferry => morning

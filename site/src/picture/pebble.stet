@@ -15,9 +15,9 @@ const slate = Color(0x7c828f)
 // The stone's place and posture. `turn` is how far it has spun, in radians.
 data Pebble { place: Vector, height: F64, ahead: Vector, tilt: Tilt, turn: F64 }
 
-pub fn draw_pebble(pen: Pen, camera: Camera, palette: Palette, run: Run) {
+pub fn draw_pebble(pen: Pen, camera: Camera, palette: Palette, run: Run, idle_turn: F64) {
   // The true spin would be a blur. This slows from three turns a second as the spin fades.
-  turn = F64(run.millis - run.hop.arc.start) * 0.036 * run.spin() + F64(run.touches.size)
+  turn = F64(run.millis - run.hop.arc.start) * 0.036 * run.spin() + idle_turn
   ahead = Vector.toward(run.heading())
   pebble = Pebble {
     place: run.place(),

@@ -22,10 +22,14 @@ pub fn draw_scene(
   draw_rings(pen, camera, palette, play)
   draw_boats(pen, camera, palette, play.run.water, play.water_seconds())
   draw_spray(pen, camera, palette, play)
-  if play.run.ending is none {
-    below = play.run.water.surface_at(play.run.place(), play.water_seconds())
-    draw_shadow(pen, camera, play.run, below.height)
-    if play.run.millis > 0 { draw_guide(pen, camera, play.run) }
-    draw_pebble(pen, camera, palette, play.run)
+  match play.run.ending {
+    none => {
+      below = play.run.water.surface_at(play.run.place(), play.water_seconds())
+      draw_shadow(pen, camera, play.run, below.height)
+      if play.run.millis > 0 { draw_guide(pen, camera, play.run) }
+      draw_pebble(pen, camera, palette, play.run, play.clock)
+    }
+    some(:crossed | :came_back) => draw_pebble(pen, camera, palette, play.run, 0.0)
+    some(:sank(_) | :hit_boat) => return
   }
 }

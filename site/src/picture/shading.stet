@@ -3,9 +3,11 @@
 //
 // Rows are worked from the nearest to the furthest. A wave moves its pixel up the screen, and what
 // lies behind it is skipped. This module runs as Wasm.
+import ../rules/easing { ease }
 import ../rules/vector { Vector }
 import ../rules/water { Water }
 import ./camera { Camera }
+import ./coast { headland }
 import ./palette { Color, Palette, gold }
 import ./ripples { Ripples, walks }
 
@@ -78,13 +80,21 @@ data Look {
   foam: F64,
   // Meters from the water's edge, which are negative on the water.
   inland: F64,
+  // How far the land here has faded into the hills.
+  distance: F64,
 }
 
 Look is vector
 
 fn Sheet.look_at(self, row: Row, column: Int) -> Look {
   place = row.left + row.step * F64(column)
-  surface = row.water.surface_at(place, @seconds)
+  var surface = row.water.surface_at(place, @seconds)
+
+  // From far off, the short waves of chop would only make moiré patterns.
+  blur = min(surface.chop, 1.0) * ease(row.depth / 70.0)
+  surface.height *= 1.0 - blur
+  surface.slope *= 1.0 - blur
+
   y = @camera.horizon + (@camera.height - surface.height) * @camera.focal_length / row.depth
   grazing = @camera.height / row.depth
   facing = surface.slope.dot(@camera.ahead)
@@ -103,14 +113,15 @@ fn Sheet.look_at(self, row: Row, column: Int) -> Look {
     shine: (0.16 + 0.78 * glancing * glancing) * (1.0 - 0.5 * surface.chop),
     crest: surface.wake * surface.height * 6.5 - 0.3,
     foam: surface.chop * (0.3 + surface.height * 9.0),
-    inland: max(place.y - @water.width, -place.y),
+    inland: max(place.y - @water.width, -place.y) + headland(place.x, @water.width),
+    distance: min(row.depth / 800.0, 1.0),
   }
 }
 
 // A Look is slow to work out, so it's blended across spans of about half a meter.
 fn Sheet.shade_row(self, row: Row, ripples: Ripples, edit painted_from: [Side], edit pixels: [u8]) {
   span = (0.5 / row.step.length()).to_int_clamped(3, 16)
-  distance = row.depth * (row.depth / @camera.height).sqrt()
+  distance = 1.4 * row.depth.pow(1.5) / @camera.height.pow(0.75)
   (fine, coarse) = walks(row.left, row.step, distance, @ripple_seconds)
   var next = @look_at(row, 0)
   for first in 0..@columns by span {
@@ -150,23 +161,20 @@ fn Sheet.color_of(self, look: Look, ripple: Vector) -> Color {
   if crest > 0.0 { color = color.mix(gold, min(crest, 0.85)) }
   foam = look.foam * (1.0 + ripple.y) - 0.65
   if foam > 0.0 { color = color.mix(@palette.foam, min(foam, 0.7)) }
-  if look.inland > -1.0 {
-    @shore_color(color, look.inland + 0.06 * ripple.y, ripple)
-  } else {
-    color
-  }
+  if look.inland > -1.0 { @shore_color(color, look, ripple) } else { color }
 }
 
-// The shallows give way to a line of foam, then a beach, and then grass.
-fn Sheet.shore_color(self, water: Color, inland: F64, ripple: Vector) -> Color {
+// The shallows give way to wet sand, then dry, and then the floor of the woods.
+fn Sheet.shore_color(self, water: Color, look: Look, ripple: Vector) -> Color {
+  inland = look.inland + 0.05 * ripple.y
   if inland < 0.0 {
     return water.mix(@palette.beach, 0.35 * max(inland + 1.0, 0.0))
   }
 
-  if inland < 0.06 { return water.mix(@palette.foam, 0.55) }
   wet = 0.3 * max(1.0 - inland, 0.0)
-  grass = ((inland - 10.0) / 10.0 + 0.1 * ripple.x).clamp(0.0, 1.0)
-  @palette.beach.mix(@palette.trees, 0.2 + 0.03 * ripple.x + wet + 0.7 * grass)
+  grass = ((inland - 7.0) / 9.0 + 0.3 * ripple.x).clamp(0.0, 1.0)
+  ground = @palette.beach.mix(@palette.trees, 0.28 + 0.03 * ripple.x + wet + 0.66 * grass)
+  ground.mix(@palette.hills_at(1.0), look.distance)
 }
 
 fn put(edit pixels: [u8], index: Int, color: Color) {

@@ -1,7 +1,7 @@
 // Everything that's too far away to move as the stone does.
 import browser
 import ./camera { Camera, Point }
-import ./palette { Color, Palette }
+import ./palette { Palette }
 import ./pen { Pen, fill_circle, fill_shape, glow, scatter }
 
 pub fn draw_sky(pen: Pen, camera: Camera, palette: Palette) {
@@ -63,8 +63,7 @@ fn draw_hills(pen: Pen, camera: Camera, palette: Palette, range: Int) {
 
   outline.push(Point { x: camera.screen.width, y: camera.horizon + 2.0, scale: 0.0 })
 
-  mist: Color = palette.low_sky.mix(palette.haze, 0.3)
-  fill_shape(pen, outline, mist.mix(palette.hills, 0.3 + 0.55 * nearness).css())
+  fill_shape(pen, outline, palette.hills_at(nearness).css())
 }
 
 // This is about 1 on average, and meets itself after a full turn.

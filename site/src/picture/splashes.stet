@@ -12,7 +12,7 @@ const spray_seconds = 1.3
 
 // How far a touch's rings spread before they fade, in meters.
 pub fn reach_of(touch: Touch) -> F64 {
-  if touch.is_skip() { 1.6 + 0.3 * touch.arrival.motion.speed } else { 7.0 }
+  if touch.is_skip() { 0.6 + 0.45 * touch.arrival.motion.speed } else { 6.0 }
 }
 
 // How far each ring has gone, as a share of its reach. New rings keep welling up as old ones fade.
