@@ -16,7 +16,7 @@ view Page() {
     if game.phase is :flying | :paused {
       <Score run={game.play.run}/>
       <Instruments run={game.play.run}/>
-      <Chart run={game.play.run} seconds={game.play.water_seconds()}/>
+      <Chart run={game.play.run} seconds={game.play.water_seconds()} best_meters={game.records.best_on(game.lake.name).meters}/>
     }
     <div class="toolbar">
       if game.phase == :flying {

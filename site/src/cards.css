@@ -24,7 +24,7 @@ button.primary { font-weight: 700 }
 .how span { display: flex; justify-content: center; gap: 0.2rem; font-weight: 700 }
 .how kbd { min-width: 1.5rem; font-size: 0.95rem; text-align: center; color: white; border: 1px solid rgb(255 255 255 / 0.35) }
 .how i { width: 2rem; height: 0.8rem; border: 2px solid; border-radius: 50%; background: color-mix(in srgb, currentColor 50%, transparent) }
-.gold, .lifts { color: #ffcf5c }
+.gold { color: #ffcf5c }
 .red { color: #ff4d5e }
 .how .touch { display: none }
 
@@ -33,16 +33,31 @@ button.primary { font-weight: 700 }
   .how .keys { display: none }
 }
 
-.welcome { max-width: 58rem; grid-template-columns: 1fr 14rem; align-items: center; column-gap: 2rem }
+.welcome { max-width: 64rem; grid-template-columns: 1fr min(26rem, 52%); align-items: center; gap: 0.7rem 1.6rem }
+.welcome .how { grid-row: span 2 }
+
+.lakes { display: grid; grid-template-columns: repeat(3, 1fr); gap: 0.5rem }
+.lake { display: grid; gap: 0; align-content: end; justify-items: center; min-height: 4.4rem; padding: 0.4rem 0.2rem; border-radius: 0.6rem; color: white; line-height: 1.25; text-align: center; opacity: 0.75 }
+.lake:hover { opacity: 1 }
+.lake[aria-pressed="true"] { opacity: 1; box-shadow: 0 0 0 2px white }
+.lake b { font-size: 0.92rem }
+.lake small { color: #dfe8f5; font-size: 0.78rem }
+.lake.heron { background: linear-gradient(#f08f78, #ffc98a 26%, #4a3d68 27%, #0c2f45) }
+.lake.ferry { background: linear-gradient(#6cb0d6, #f6f0d8 26%, #2a6272 27%, #07474f) }
+.lake.long { background: linear-gradient(#1b2858, #6f86b8 26%, #161f45 27%, #04101f) }
+
 .paused { inset: 50% 1rem auto; translate: 0 -50%; max-width: 30rem }
 
 /* This has to fit in the room that picture/overview.stet leaves for it. */
 .result { max-width: 58rem; grid-template-columns: 1fr auto auto; align-items: center; column-gap: 2rem; animation: rise 0.7s ease-out }
 .result p { margin: 0.2rem 0 0; color: #c6d0e0; font-size: 0.95rem; line-height: 1.3 }
 dl { display: flex; gap: 1.6rem; margin: 0; text-align: center }
-dl div { display: flex; flex-direction: column-reverse }
+dl div { display: flex; flex-direction: column; white-space: nowrap }
 dt { color: #c6d0e0; font-size: 0.72rem; letter-spacing: 0.08em; text-transform: uppercase }
-dd { margin: 0; font: 2.2rem / 1.1 var(--font-heading) }
+dd { margin: 0 }
+.count { font: 2.4rem / 1.1 var(--font-heading) }
+.best { color: #c6d0e0; font-size: 0.8rem }
+.best.new { color: #9ff5d8; font-weight: 700 }
 .choices { display: grid; gap: 0.5rem }
 
 @keyframes rise { from { opacity: 0; translate: 0 1.5rem } }
@@ -50,6 +65,7 @@ dd { margin: 0; font: 2.2rem / 1.1 var(--font-heading) }
 @media (max-width: 640px) {
   .title { inset: 3.6rem 1rem auto }
   .panel { grid-template-columns: 1fr; gap: 0.7rem; padding: 0.9rem 1rem }
+  .lake { min-height: 3.9rem }
   .result { text-align: center }
   dl { justify-content: center }
   .choices { grid-auto-flow: column }
@@ -58,7 +74,7 @@ dd { margin: 0; font: 2.2rem / 1.1 var(--font-heading) }
 @media (max-height: 520px) {
   .panel { bottom: 0.5rem; padding: 0.6rem 1rem; column-gap: 1rem }
   .paused { bottom: auto }
-  h2, dd { font-size: 1.4rem }
+  h2, .count { font-size: 1.4rem }
   .how, .result p { font-size: 0.82rem }
 }
 

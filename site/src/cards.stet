@@ -1,5 +1,6 @@
 // What's shown over the lake before a run, during a pause, and afterward.
 import ./game
+import ./rules/lake { Lake }
 import ./rules/run { Ending, Run }
 
 pub view Welcome() {
@@ -9,16 +10,50 @@ pub view Welcome() {
   </header>
   <section class="panel welcome">
     <HowToPlay/>
+    <div class="lakes" role="group" aria-label="Lake">
+      for lake in Lake.all { <LakeButton lake={lake}/> }
+    </div>
     <button class="primary" autofocus on.click={game.throw()}>"Throw"</button>
   </section>
 }
 
+view LakeButton(lake: Lake) {
+  best = game.records.best_on(lake.name)
+  width = lake.water.width.to_int_clamped()
+
+  <button
+    class="plain lake {lake.name}"
+    aria-pressed={game.lake == lake}
+    on.click={game.go_to_beach(lake)}
+  >
+    <b>{lake.title}</b>
+    <small>
+      if best.meters >= width {
+        "Crossed, {best.skips.with_noun("skip", "skips")}"
+      } else if best.meters > 0 {
+        "{best.meters} of {width} m"
+      } else {
+        "{width} m across"
+      }
+    </small>
+  </button>
+}
+
 view HowToPlay() {
   <ul class="how">
-    <li class="keys"><span><kbd>"↑"</kbd><kbd>"↓"</kbd></span>"Tip the nose, for a longer or a shorter hop."</li>
-    <li class="keys"><span><kbd>"←"</kbd><kbd>"→"</kbd></span>"Drop an edge to turn. Dragging works too."</li>
-    <li class="touch"><span>"Drag"</span>"Up and down tips the nose. Sideways drops an edge to turn."</li>
-    <li><span><i class="gold"></i></span>"Meet a gold wake with the nose up to gain speed. Keep out of the chop."</li>
+    <li class="keys">
+      <span><kbd>"↑"</kbd><kbd>"↓"</kbd></span>"Tip the nose, for a longer or a shorter hop."
+    </li>
+    <li class="keys">
+      <span><kbd>"←"</kbd><kbd>"→"</kbd></span>"Drop an edge to turn. Dragging works too."
+    </li>
+    <li class="touch">
+      <span>"Drag"</span>"Up and down tips the nose. Sideways drops an edge to turn."
+    </li>
+    <li>
+      <span><i class="gold"></i></span>
+      "Gold wakes add speed, if you meet them nose up. Chop drains it."
+    </li>
     <li><span><i class="red"></i></span>"A red marker means that the next touch would sink it."</li>
   </ul>
 }
@@ -29,32 +64,50 @@ pub view Paused() {
     <HowToPlay/>
     <div class="row">
       <button class="primary" autofocus on.click={game.resume()}>"Resume"</button>
-      <button on.click={game.pick_up_stone()}>"Give up"</button>
+      <button on.click={game.go_to_beach(game.lake)}>"Give up"</button>
     </div>
   </section>
 }
 
 pub view Result(run: Run, ending: Ending) {
   (headline, lesson) = words_for(ending)
+
   <section class="panel result">
     <hgroup role="status"><h2>{headline}</h2><p>{lesson}</p></hgroup>
     <dl>
-      <div><dt>"Skips"</dt><dd>"{run.skips()}"</dd></div>
-      <div><dt>"Meters"</dt><dd>"{run.meters()}"</dd></div>
-      <div><dt>"Lifts"</dt><dd class="lifts">"{run.lifts()}"</dd></div>
+      <Figure label="Skips" count={run.skips()} best={game.best_before.skips}/>
+      <Figure label="Meters" count={run.meters()} best={game.best_before.meters}/>
+      <div><dt>"Lifts"</dt><dd class="count gold">"{run.lifts()}"</dd></div>
     </dl>
     <div class="choices">
       <button class="primary" autofocus on.click={game.throw()}>"Throw again"</button>
+      if ending == :crossed and Lake.all.get(Int(game.lake) + 1) is some(next) {
+        <button on.click={game.go_to_beach(next)}>"Next lake"</button>
+      } else {
+        <button on.click={game.go_to_beach(game.lake)}>"Change lake"</button>
+      }
     </div>
   </section>
 }
 
+view Figure(label: Str, count: Int, best: Int) {
+  <div>
+    <dt>{label}</dt>
+    <dd class="count">"{count}"</dd>
+    if count > best {
+      <dd class="best new">"New best"</dd>
+    } else {
+      <dd class="best">"Best {best}"</dd>
+    }
+  </div>
+}
+
 table words_for(ending: Ending) -> (Str, Str) {
-  :crossed => ("All the way across!", "It clattered onto the far shore.")
-  :came_back => ("Back where it began", "It carved right round to your own shore.")
-  :hit_boat => ("Clonk", "It hit a boat. The wake is behind the lamp.")
+  :crossed           => ("All the way across!", "It clattered onto the far shore.")
+  :came_back         => ("Back where it began", "It carved right round to your own shore.")
+  :hit_boat          => ("Clonk", "It hit a boat. The wake is behind the lamp.")
   :sank(:nose_first) => ("It dug in", "Keep the nose above the water, and higher on a wave's face.")
-  :sank(:too_steep) => ("It stalled", "The nose was too high, and the stone slapped to a stop.")
+  :sank(:too_steep)  => ("It stalled", "The nose was too high, and the stone slapped to a stop.")
   :sank(:edge_first) => ("It sliced in", "One edge was too low. Lean less as the spin fades.")
-  :sank(:too_slow) => ("Out of speed", "Clean touches keep more of it, and gold wakes give it back.")
+  :sank(:too_slow)   => ("Out of speed", "Clean touches keep more of it, and gold wakes give it back.")
 }

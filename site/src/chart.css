@@ -5,7 +5,7 @@
   width: auto;
   height: min(46vh, 26rem);
   border-radius: 0.8rem;
-  background: rgb(8 16 32 / 0.55);
+  background: rgb(8 16 32 / 0.75);
   fill: none;
   stroke-linecap: round;
   stroke-linejoin: round;
@@ -17,6 +17,7 @@
 .swell { fill: rgb(130 190 255 / 0.18) }
 .wake { stroke: #ffcf5c; stroke-width: 3 }
 .trail { stroke: rgb(255 255 255 / 0.7); stroke-width: 1.5 }
+.record { stroke: #9ff5d8; stroke-width: 1.2; stroke-dasharray: 4 4 }
 .stone { fill: white }
 
 @media (max-width: 640px) {

@@ -5,11 +5,12 @@ import ./rules/vector { Vector }
 
 const half_width = 58.0
 
-pub view Chart(run: Run, seconds: F64) {
+pub view Chart(run: Run, seconds: F64, best_meters: Int) {
   width = run.water.width
   <svg class="chart" viewBox="{-half_width} {-width - 8.0} {2.0 * half_width} {width + 16.0}" role="img" aria-label="Map of the crossing">
     <g transform="scale(1 -1)">
       <path class="shore" d="M{-half_width} -4H{half_width}M{-half_width} {width + 4.0}H{half_width}"/>
+      if 0.0 < F64(best_meters) < width { <path class="record" d="M{-half_width} {best_meters}H{half_width}"/> }
       for index, patch in run.water.patches key index {
         <circle class={if patch.waves == :chop { "chop" } else { "swell" }} cx={patch.middle.x} cy={patch.middle.y} r={patch.radius}/>
       }

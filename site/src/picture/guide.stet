@@ -9,7 +9,7 @@ import ../rules/verdict { best_nose }
 import ./camera { Camera }
 import ./pen { Pen, fill_circle, trace_ring }
 
-const marker_radius = 0.42
+const marker_radius = 0.55
 const millis_between_dots = 36
 
 pub fn draw_guide(pen: Pen, camera: Camera, run: Run) {
@@ -45,7 +45,7 @@ fn draw_next_hop(pen: Pen, camera: Camera, run: Run, hop: Hop, color: Str) {
   arrival = hop.arrival(run.water, Tilt {})
   best = Touch(Arrival { ..arrival, tilt: arrival.water_tilt() + Tilt { nose: best_nose } })
   pen.begin_path()
-  trace_ring(pen, camera, arrival.place, arrival.surface.height, 1.3 * marker_radius)
+  trace_ring(pen, camera, arrival.place, arrival.surface.height, marker_radius)
   stroke_boldly(pen, if hop.obstacle == :boat { Outlook.sink.color } else { outlook_of(best).color })
 }
 

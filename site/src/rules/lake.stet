@@ -4,10 +4,11 @@ import ./patch { Patch }
 import ./vector { Vector }
 import ./water { Water }
 
-pub table Lake | title: Str    | hour: Str  | water: Water {
-  heron        | "Heron Reach" | "Sunset"   | heron_reach()
-  ferry        | "Ferry Sound" | "Morning"  | ferry_sound()
-  long         | "Long Water"  | "Moonrise" | long_water()
+// Records are saved under these names.
+pub table Lake | title: Str | water: Water {
+  heron | "Heron Reach" | heron_reach()
+  ferry | "Ferry Sound" | ferry_sound()
+  long | "Long Water" | long_water()
 }
 
 fn heron_reach() -> Water {

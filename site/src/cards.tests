@@ -1,0 +1,58 @@
+import test_tabs { BrowserTab, css, wait }
+import ./playing { open_game }
+
+with test_tabs
+
+// The stone skips once, at 10.8 m, and then digs in.
+fn skip_once(tab: BrowserTab, button: Str) {
+  tab.click(button)
+  wait(1600ms)
+  tab.key_down("down")
+  wait(2600ms)
+  tab.key_up("down")
+}
+
+test "a best is announced once, outlasts a reload, and belongs to its own lake" {
+  tab = open_game()
+  expect tab.texts(css(".lake small")) == ["250 m across", "320 m across", "420 m across"]
+  tab.click(css(".lake.ferry"))
+  skip_once(tab, "Throw")
+  expect tab.texts(css(".count")) == ["1", "18", "0"]
+  expect tab.texts(css(".best")) == ["New best", "New best"]
+
+  skip_once(tab, "Throw again")
+  expect tab.texts(css(".best")) == ["Best 1", "Best 18"]
+  tab.reload()
+  expect tab.texts(css(".lake small")) == ["250 m across", "18 of 320 m", "420 m across"]
+}
+
+test "a short run leaves a better record alone, even one that another tab set meanwhile" {
+  tab = open_game()
+  tab.click("Throw")
+  tab.key_down("down")
+  tab.store(:local, "records", `{"bests":{"heron":{"meters":90,"skips":12}}}`)
+  wait(200ms)
+  expect tab.attribute(css(".record"), "d") == "M-58 90H58"
+  wait(3s)
+  expect tab.texts(css(".best")) == ["Best 12", "Best 90"]
+  tab.click("Change lake")
+  expect tab.texts(css(".lake.heron small")) == ["90 of 250 m"]
+}
+
+test "the chosen lake is the one that's thrown on" {
+  tab = open_game()
+  tab.click(css(".lake.long"))
+  expect tab.texts(css(`.lake[aria-pressed="true"] b`)) == ["Long Water"]
+  tab.click("Throw")
+  wait(200ms)
+  expect tab.texts(css("#meters")) == ["1 m of 420"] and tab.count(css(".chart .wake")) == 7
+  expect tab.color_at(css("canvas"), 20.0, 10.0).r < 90
+}
+
+test "damaged records are treated as none" {
+  tab = open_game()
+  tab.store(:local, "records", "\{")
+  tab.reload()
+  skip_once(tab, "Throw")
+  expect tab.texts(css(".best")) == ["New best", "New best"]
+}
