@@ -6,6 +6,7 @@ import ./chart { Chart }
 import ./controls
 import ./game
 import ./instruments { Instruments, Joystick, Score }
+import ./sound
 import ./stage { Stage }
 
 const config = site.Config { wasm: ["site/src/picture/shading"] }
@@ -16,15 +17,13 @@ view Page() {
     if game.phase is :flying | :paused {
       <Score run={game.play.run}/>
       <Instruments run={game.play.run}/>
-      <Chart run={game.play.run} seconds={game.play.water_seconds()} best_meters={game.records.best_on(game.lake.name).meters}/>
+      <Chart
+        run={game.play.run}
+        seconds={game.play.water_seconds()}
+        best_meters={game.records.best_on(game.lake.name).meters}
+      />
     }
-    <div class="toolbar">
-      if game.phase == :flying {
-        <button class="icon" aria-label="Pause" on.click={game.pause()}>
-          <Icon name={icons.pause}/>
-        </button>
-      }
-    </div>
+    <Toolbar/>
     match game.phase {
       :ready => <Welcome/>
       :flying => <Joystick/>
@@ -34,6 +33,19 @@ view Page() {
       }
     }
   </main>
+}
+
+view Toolbar() {
+  <div class="toolbar">
+    if game.phase == :flying {
+      <button class="icon" aria-label="Pause" on.click={game.pause()}>
+        <Icon name={icons.pause}/>
+      </button>
+    }
+    <button class="icon" aria-label="Sound" aria-pressed={sound.is_on} on.click={sound.toggle()}>
+      <Icon name={if sound.is_on { icons.volume_2 } else { icons.volume_x }}/>
+    </button>
+  </div>
 }
 
 fn press(event: KeyEvent) {

@@ -54,3 +54,11 @@ test "the marker shows where the stone will touch, and turns red if it would sin
   marker = tab.color_at(css("canvas"), 640.0, 510.0)
   expect if dives { marker.r > 150 and marker.g < 100 } else { marker.g > 150 and marker.r < 140 }
 }
+
+test "the sound stays off once it's been turned off" {
+  tab = open_game()
+  expect tab.attribute("Sound", "aria-pressed") == "true"
+  tab.click("Sound")
+  tab.reload()
+  expect tab.attribute("Sound", "aria-pressed") == "false"
+}

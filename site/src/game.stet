@@ -4,6 +4,8 @@ import ./controls
 import ./play { Play }
 import ./rules/lake { Lake }
 import ./rules/records { Best, Records }
+import ./sound
+import ./tune { Note }
 
 pub type Phase = ready | flying | paused | over
 
@@ -24,6 +26,7 @@ pub fn go_to_beach(chosen: Lake) {
 }
 
 pub fn throw() {
+  sound.wake()
   if @phase != :ready { go_to_beach(@lake) }
   @phase = :flying
 }
@@ -33,6 +36,7 @@ pub fn pause() {
 }
 
 pub fn resume() {
+  sound.wake()
   if @phase == :paused { @phase = :flying }
 }
 
@@ -40,10 +44,30 @@ pub fn advance(seconds: F64) {
   match @phase {
     :ready => @play.wait(seconds)
     :paused => return
-    :over => @play.advance(seconds, controls.push)
-    :flying => {
-      @play.advance(seconds, controls.push)
-      if @play.run.ending is not none { finish() }
+    :flying => fly(seconds)
+    :over => look_back(seconds)
+  }
+}
+
+fn fly(seconds: F64) {
+  heard = @play.run.touches.size
+  @play.advance(seconds, controls.push)
+  ending = copy @play.run.ending
+  if ending is not none { finish() }
+
+  for touch in @play.run.touches[heard..] {
+    sound.splash(touch.arrival.motion.speed)
+    sound.play(tune.notes_for_touch(touch))
+  }
+  if ending is some(how) { sound.play(tune.notes_for_ending(how)) }
+}
+
+// Each skip plays its note again as it lights up.
+fn look_back(seconds: F64) {
+  @play.advance(seconds, controls.push)
+  for index, touch in @play.run.touches {
+    if touch.is_skip() and 0.0 <= @play.seconds_since_replay(index) < seconds {
+      sound.play([Note { ..tune.note_for(touch), volume: 0.07 }])
     }
   }
 }

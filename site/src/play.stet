@@ -68,3 +68,9 @@ pub fn Play.chase_pose(self) -> Pose {
 pub fn Play.age_of(self, touch: Touch) -> F64 {
   to_seconds(@run.millis - touch.arrival.millis) / slow_motion + @seconds_since_end
 }
+
+// Once the camera has pulled back, the touches light up again in turn. This is how long ago one
+// did, which is negative until then.
+pub fn Play.seconds_since_replay(self, touch_index: Int) -> F64 {
+  @seconds_since_end - 3.4 - 0.11 * F64(touch_index)
+}

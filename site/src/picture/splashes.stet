@@ -25,12 +25,17 @@ fn ring_shares(age: F64) -> List<F64> {
 }
 
 pub fn draw_rings(pen: Pen, camera: Camera, palette: Palette, play: Play) {
-  for touch in play.run.touches {
+  for index, touch in play.run.touches {
     (place, height) = (touch.arrival.place, touch.arrival.surface.height)
     depth = camera.depth_of(place)
     if depth < -reach_of(touch) { continue }
 
     color = if touch.is_lift() { gold } else { palette.light }
+    replayed = play.seconds_since_replay(index)
+    if 0.0 <= replayed < 1.0 and camera.project(place, height: height) is some(at) {
+      glow(pen, at, 1.2 * reach_of(touch) * at.scale, color, 1.0 - replayed, squash: min(camera.height / depth, 1.0))
+    }
+
     pen.line_width = (0.03 * camera.focal_length / max(depth, 5.0)).clamp(1.3, 3.0)
     for share in ring_shares(play.age_of(touch)) {
       pen.stroke_style = color.css(0.9 * (1.0 - share * share))
