@@ -36,7 +36,8 @@ pub fn hold_key(event: KeyEvent) { @held_keys.add(event.code) }
 pub fn release_key(event: KeyEvent) { @held_keys.swap_remove(event.code) }
 
 pub fn start_drag(event: PointerEvent) {
-  if @stick is none and event.button == 0 {
+  is_second_finger = @stick is some(held) and held.pointer != event.id
+  if event.button == 0 and not is_second_finger {
     @stick = Stick { pointer: event.id, x: event.x, y: event.y }
   }
 }

@@ -4,20 +4,21 @@ import ./playing { dial, throw_stone }
 with test_tabs
 
 test "each key tips the stone its own way" {
-  (key, nose, edge) = each(
-    ("up", 1.0, 0.0),
-    ("w", 1.0, 0.0),
-    ("down", -1.0, 0.0),
-    ("s", -1.0, 0.0),
-    ("left", 0.0, -1.0),
-    ("a", 0.0, -1.0),
-    ("right", 0.0, 1.0),
-    ("d", 0.0, 1.0),
-  )
+  set_time_limit(120s)
   tab = throw_stone()
-  tab.key_down(key)
-  wait(600ms)
-  expect (dial(tab).0 - 19.0) * nose + dial(tab).1 * edge > 8.0
+  ways = [
+    ("up", "w", 1.0, 0.0), ("down", "s", -1.0, 0.0), ("left", "a", 0.0, -1.0),
+    ("right", "d", 0.0, 1.0),
+  ]
+  for (arrow, letter, nose, edge) in ways {
+    for key in [arrow, letter] {
+      tab.key_down(key)
+      wait(600ms)
+      expect (dial(tab).0 - 19.0) * nose + dial(tab).1 * edge > 8.0
+      tab.key_up(key)
+      for button in ["Pause", "Give up", "Throw"] { tab.click(button) }
+    }
+  }
 }
 
 test "two keys for one direction push no harder, and letting one go leaves the other" {
@@ -56,4 +57,16 @@ test "leaving the tab pauses the run, and lets go of the keys" {
   tab.click("Resume")
   wait(1s)
   expect dial(tab) == (19.0, 0.0)
+}
+
+test "a finger steers, and a pause in mid-drag leaves nothing held" {
+  tab = throw_stone()
+  tab.finger_down(css("canvas"), 300.0, 300.0)
+  tab.finger_move(css("canvas"), 400.0, 300.0)
+  wait(400ms)
+  expect dial(tab).1 > 4.0
+  tab.press("escape")
+  tab.finger_up()
+  tab.press("escape")
+  expect tab.count(css(".joystick")) == 0 and tab.is_visible("Pause")
 }

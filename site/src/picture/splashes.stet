@@ -33,7 +33,14 @@ pub fn draw_rings(pen: Pen, camera: Camera, palette: Palette, play: Play) {
     color = if touch.is_lift() { gold } else { palette.light }
     replayed = play.seconds_since_replay(index)
     if 0.0 <= replayed < 1.0 and camera.project(place, height: height) is some(at) {
-      glow(pen, at, 1.2 * reach_of(touch) * at.scale, color, 1.0 - replayed, squash: min(camera.height / depth, 1.0))
+      glow(
+        pen,
+        at,
+        1.2 * reach_of(touch) * at.scale,
+        color,
+        1.0 - replayed,
+        squash: min(camera.height / depth, 1.0),
+      )
     }
 
     pen.line_width = (0.03 * camera.focal_length / max(depth, 5.0)).clamp(1.3, 3.0)

@@ -1,0 +1,85 @@
+// Whole runs, played through the page.
+import test_tabs { BrowserTab, css, wait }
+import ./picture/overview { result_height }
+import ./play { Play }
+import ./playing { open_game }
+import ./rules/lake { Lake }
+import ./rules/pilots { Pilot }
+import ./rules/tilt { Tilt }
+
+with test_tabs
+
+fn hold(tab: BrowserTab, before: F64, now: F64, less: Str, more: Str) {
+  if now == before { return }
+  if before != 0.0 {
+    tab.key_up(if before < 0.0 { less } else { more })
+  }
+
+  if now != 0.0 {
+    tab.key_down(if now < 0.0 { less } else { more })
+  }
+}
+
+// The pilot flies a twin of the run, and presses the same keys on the page.
+fn fly_alongside(tab: BrowserTab, pilot: Pilot) -> Play {
+  var twin = Play(Lake.heron.water), held = Tilt {}
+  tab.click("Throw")
+  while twin.run.ending is none {
+    push = pilot.push(twin.run)
+    hold(tab, held.nose, push.nose, "down", "up")
+    hold(tab, held.edge, push.edge, "left", "right")
+    held = push
+    wait(200ms)
+    twin.advance(0.2, push)
+  }
+
+  twin
+}
+
+test "a good pilot crosses by the keys, sees every touch light up, and goes on to the next lake" {
+  set_time_limit(180s)
+  tab = open_game(width: 700, height: 540)
+  var twin = fly_alongside(tab, :hunting)
+  screen = Screen { width: 700.0, height: 540.0 }
+  var seen = 0
+  while seen < twin.run.touches.size {
+    wait(200ms)
+    twin.advance(0.2, Tilt {})
+    while seen < twin.run.touches.size and twin.seconds_since_replay(seen) >= 0.0 {
+      arrival = twin.run.touches[seen].arrival
+      camera = Camera(pose_for(twin, screen, false), screen)
+      at = camera.project(arrival.place, height: arrival.surface.height) else panic("it's in view")
+      expect tab.color_at(css("canvas"), at.x, at.y).r > 170
+      seen += 1
+    }
+  }
+
+  // Every touch of a crossing is a skip, and the pilot can't cross without being lifted.
+  expect tab.texts(css("h2")) == ["All the way across!"] and twin.run.lifts() >= 3
+  expect tab.texts(css(".count")) == ["{seen}", "250", "{twin.run.lifts()}"]
+  tab.click("Next lake")
+  expect tab.texts(css(".lake.heron small")) == ["Crossed, {seen} skips"]
+  expect tab.texts(css(`.lake[aria-pressed="true"] b`)) == ["Ferry Sound"]
+}
+
+test "the cards fit the window, and the result stays clear of the rings" {
+  set_time_limit(120s)
+  (width, height) = each((1280, 800), (700, 540), (360, 640), (740, 360))
+  tab = open_game(width: width, height: height)
+  title = tab.bounding_box(css(".title"))
+  expect tab.bounding_box(css(".welcome")).y > title.y + title.height
+  expect not tab.overflows_horizontally(css(".welcome"))
+  tab.click("Throw")
+  tab.key_down("down")
+  wait(4s)
+  room = result_height(Screen { width: F64(width), height: F64(height) })
+  expect tab.bounding_box(css(".result")).height + 16.0 <= room
+  expect not tab.overflows_horizontally(css(".result"))
+}
+
+test "random use breaks nothing" {
+  set_time_limit(120s)
+  tab = open_game()
+  tab.run_random_steps(30)
+  expect tab.count(css("canvas")) == 1
+}
