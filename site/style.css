@@ -12,5 +12,5 @@ canvas { position: absolute; inset: 0; width: 100%; height: 100%; max-width: non
 .toolbar button { width: 2.6rem; height: 2.6rem; border: 0; border-radius: 50%; background: rgb(8 16 32 / 0.5); color: white }
 
 /* This keeps white words readable against a morning sky. */
-main::after { content: ""; position: absolute; inset: 0 0 auto; height: 24vh; background: linear-gradient(rgb(10 20 50 / 0.4), transparent); pointer-events: none }
+main.ferry::after { content: ""; position: absolute; inset: 0 0 auto; height: 24vh; background: linear-gradient(rgb(10 20 50 / 0.35), transparent); pointer-events: none }
 main > :not(canvas) { z-index: 1 }

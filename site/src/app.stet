@@ -12,7 +12,11 @@ import ./stage { Stage }
 const config = site.Config { wasm: ["site/src/picture/shading"] }
 
 view Page() {
-  <main class="dark" on.keydown={press(event)} on.keyup={controls.release_key(event)}>
+  <main
+    class="dark {game.lake.name}"
+    on.keydown={press(event)}
+    on.keyup={controls.release_key(event)}
+  >
     <Stage/>
     if game.phase is :flying | :paused {
       <Score run={game.play.run}/>

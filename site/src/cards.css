@@ -12,11 +12,12 @@ h2 { margin: 0; font: 400 1.8rem / 1.15 var(--font-heading) }
   padding: 1.1rem 1.4rem;
   border: 1px solid rgb(255 255 255 / 0.1);
   border-radius: 1.1rem;
-  background: rgb(8 16 32 / 0.8);
+  background: rgb(8 16 32 / 0.86);
   box-sizing: border-box;
 }
 
 button { min-height: 2.6rem; padding-inline: 1.1rem; font-size: 1rem; justify-content: center }
+button:not(.primary, .plain) { border-color: transparent; background: rgb(255 255 255 / 0.14) }
 button.primary { font-weight: 700 }
 
 .how { display: grid; gap: 0.45rem; margin: 0; padding: 0; list-style: none; font-size: 0.95rem; line-height: 1.3 }

@@ -29,7 +29,7 @@ view LakeButton(lake: Lake) {
     <b>{lake.title}</b>
     <small>
       if best.meters >= width {
-        "Crossed, {best.skips.with_noun("skip", "skips")}"
+        "Crossed ✓"
       } else if best.meters > 0 {
         "{best.meters} of {width} m"
       } else {
@@ -42,17 +42,17 @@ view LakeButton(lake: Lake) {
 view HowToPlay() {
   <ul class="how">
     <li class="keys">
-      <span><kbd>"↑"</kbd><kbd>"↓"</kbd></span>"Tip the nose, for a longer or a shorter hop."
+      <span><kbd>"↑"</kbd><kbd>"↓"</kbd></span>"Tip the nose. Higher hops further."
     </li>
     <li class="keys">
-      <span><kbd>"←"</kbd><kbd>"→"</kbd></span>"Drop an edge to turn. Dragging works too."
+      <span><kbd>"←"</kbd><kbd>"→"</kbd></span>"Lean to turn. Or drag to do both."
     </li>
     <li class="touch">
-      <span>"Drag"</span>"Up and down tips the nose. Sideways drops an edge to turn."
+      <span>"Drag"</span>"Up and down tips the nose. Sideways leans it into a turn."
     </li>
     <li>
       <span><i class="gold"></i></span>
-      "Gold wakes add speed, if you meet them nose up. Chop drains it."
+      "Land nose up on a wake's face for speed. Dark chop drains it."
     </li>
     <li><span><i class="red"></i></span>"A red marker means that the next touch would sink it."</li>
   </ul>

@@ -59,6 +59,7 @@ fn fly(seconds: F64) {
     sound.splash(touch.arrival.motion.speed)
     sound.play(tune.notes_for_touch(touch))
   }
+
   if ending is some(how) { sound.play(tune.notes_for_ending(how)) }
 }
 

@@ -45,6 +45,12 @@
 .joystick { width: 112px; height: 112px; margin: -56px; border: 2px solid rgb(255 255 255 / 0.35) }
 .joystick i { inset: 34px; background: rgb(255 255 255 / 0.5) }
 
+@media (max-width: 420px) {
+  .instruments { gap: 0.2rem; padding-inline: 0.8rem }
+  .gauge { width: 4.4rem }
+  .dial { width: 7.4rem }
+}
+
 /* On a phone that's held sideways, the middle is needed for the stone. */
 @media (max-height: 520px) {
   .instruments { left: 1rem; translate: none; gap: 0.2rem; padding-inline: 0.7rem }

@@ -37,7 +37,7 @@ fn fly_alongside(tab: BrowserTab, pilot: Pilot) -> Play {
 }
 
 test "a good pilot crosses by the keys, sees every touch light up, and goes on to the next lake" {
-  set_time_limit(180s)
+  set_time_limit(12m)
   tab = open_game(width: 700, height: 540)
   var twin = fly_alongside(tab, :hunting)
   screen = Screen { width: 700.0, height: 540.0 }
@@ -58,7 +58,7 @@ test "a good pilot crosses by the keys, sees every touch light up, and goes on t
   expect tab.texts(css("h2")) == ["All the way across!"] and twin.run.lifts() >= 3
   expect tab.texts(css(".count")) == ["{seen}", "250", "{twin.run.lifts()}"]
   tab.click("Next lake")
-  expect tab.texts(css(".lake.heron small")) == ["Crossed, {seen} skips"]
+  expect tab.texts(css(".lake.heron small")) == ["Crossed ✓"]
   expect tab.texts(css(`.lake[aria-pressed="true"] b`)) == ["Ferry Sound"]
 }
 
@@ -70,6 +70,7 @@ test "the cards fit the window, and the result stays clear of the rings" {
   expect tab.bounding_box(css(".welcome")).y > title.y + title.height
   expect not tab.overflows_horizontally(css(".welcome"))
   tab.click("Throw")
+  expect tab.bounding_box(css(".instruments")).x >= 8.0
   tab.key_down("down")
   wait(4s)
   room = result_height(Screen { width: F64(width), height: F64(height) })

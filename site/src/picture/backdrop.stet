@@ -1,6 +1,7 @@
 // The sky, the shores and the water that mirrors them.
 import browser
 import ../play { Play }
+import ../rules/easing { ease }
 import ./camera { Camera }
 import ./palette { Palette }
 import ./pen { Pen }
@@ -68,6 +69,10 @@ fn Backdrop.reflect(self, camera: Camera, palette: Palette, play: Play) -> List<
   (across, down) = (F64(mirror_width) / camera.screen.width, F64(mirror_height) / below.horizon)
   @mirror.set_transform(across, 0, 0, down, 0, 0)
   draw_sky(@mirror, below, palette)
+
+  // From high up, the ripples would break the trees' reflection into blotches.
+  @mirror.global_alpha = 1.0 - ease((camera.height - 6.0) / 24.0)
   draw_shores(@mirror, below, palette, play.run.water.width)
+  @mirror.global_alpha = 1
   @mirror.get_image_data(0, 0, mirror_width, mirror_height).data.list()
 }

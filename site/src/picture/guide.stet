@@ -1,7 +1,7 @@
 // Marks where the stone will touch, and where it would go from there with its present tilt.
 import browser
 import ../outlook { Outlook, outlook_of }
-import ../rules/hop { Arc, Hop }
+import ../rules/hop { Arc, Hop, Obstacle }
 import ../rules/run { Run }
 import ../rules/tilt { Tilt }
 import ../rules/touch { Arrival, Touch }
@@ -41,12 +41,19 @@ fn draw_next_hop(pen: Pen, camera: Camera, run: Run, hop: Hop, color: Str) {
     fill_circle(pen, dot, (0.035 * dot.scale).clamp(1.2, 3.0), color)
   }
 
-  // There's time to tip the stone before it gets there, so this supposes that it's tipped well.
   arrival = hop.arrival(run.water, Tilt {})
-  best = Touch(Arrival { ..arrival, tilt: arrival.water_tilt() + Tilt { nose: best_nose } })
   pen.begin_path()
   trace_ring(pen, camera, arrival.place, arrival.surface.height, marker_radius)
-  stroke_boldly(pen, if hop.obstacle == :boat { Outlook.sink.color } else { outlook_of(best).color })
+  stroke_boldly(pen, best_outlook(hop.obstacle, arrival).color)
+}
+
+// There's time to tip the stone before it gets there, so this supposes that it's tipped well.
+fn best_outlook(obstacle: Obstacle, arrival: Arrival) -> Outlook {
+  match obstacle {
+    :far_shore => :clean
+    :near_shore | :boat => :sink
+    :water => outlook_of(Touch(Arrival { ..arrival, tilt: arrival.water_tilt() + Tilt { nose: best_nose } }))
+  }
 }
 
 // A dark edge lets a gold ring show on a gold crest.

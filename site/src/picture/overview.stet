@@ -38,7 +38,7 @@ pub fn result_height(screen: Screen) -> F64 {
 // Finds the lowest camera that sees it all. A wide screen looks at the trail from one side, and a
 // tall one looks down along it.
 fn overview(run: Run, screen: Screen) -> Pose {
-  (slant, horizon) = if screen.width > screen.height { (70.0, 0.17) } else { (10.0, -0.4) }
+  (slant, horizon) = if screen.width > screen.height { (82.0, 0.17) } else { (10.0, -0.4) }
   heading = run.place().heading() + slant
   outline = outline_of(run)
   var height = 6.0
@@ -64,7 +64,7 @@ fn outline_of(run: Run) -> List<Vector> {
 fn framed(places: [Vector], pose: Pose, screen: Screen) -> Pose? {
   camera = Camera(pose, screen)
   right = camera.ahead.turned_right()
-  room_below = max(screen.height - result_height(screen) - margin - camera.horizon, 1.0)
+  room_below = max(0.93 * (screen.height - result_height(screen)) - camera.horizon, 1.0)
   depths = places.map(place => camera.depth_of(place))
   back = camera.focal_length * pose.height / room_below - (depths.min() else 0.0)
   top = camera.horizon + camera.focal_length * pose.height / (back + (depths.max() else 0.0))

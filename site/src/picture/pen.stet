@@ -54,9 +54,11 @@ pub fn scatter(index: Int, salt: F64) -> F64 {
   ((F64(index) * 12.9898 + salt * 78.233).sin() * 43758.5453).floor_mod(1.0)
 }
 
-// Adds a circle that lies flat on the water to the pen's path.
+// The places round a circle that lies flat on the water.
+pub fn ring(middle: Vector, radius: F64) -> List<Vector> { circle.map(spoke => middle + spoke * radius) }
+
 pub fn trace_ring(pen: Pen, camera: Camera, middle: Vector, height: F64, radius: F64) {
-  trace_line(pen, circle.map(spoke => camera.project(middle + spoke * radius, height: height)))
+  trace_line(pen, ring(middle, radius).map(rim => camera.project(rim, height: height)))
 }
 
 const circle = List.filled_by(49, step => Vector.toward(7.5 * F64(step)))

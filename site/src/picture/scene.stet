@@ -8,7 +8,7 @@ import ./guide { draw_guide }
 import ./palette { Palette }
 import ./pebble { draw_pebble, draw_shadow }
 import ./pen { Pen }
-import ./splashes { draw_rings, draw_spray }
+import ./splashes { draw_replay, draw_rings, draw_spray }
 
 pub fn draw_scene(
   pen: Pen,
@@ -20,6 +20,7 @@ pub fn draw_scene(
 ) {
   backdrop.draw(pen, camera, palette, play, detail)
   draw_rings(pen, camera, palette, play)
+  draw_replay(pen, camera, palette, play)
   draw_boats(pen, camera, palette, play.run.water, play.water_seconds())
   draw_spray(pen, camera, palette, play)
   match play.run.ending {

@@ -4,8 +4,8 @@ import ../play { Play }
 import ../rules/touch { Touch }
 import ../rules/vector { Vector }
 import ./camera { Camera }
-import ./palette { Palette, gold }
-import ./pen { Pen, fill_circle, glow, scatter, trace_ring }
+import ./palette { Color, Palette, gold }
+import ./pen { Pen, fill_circle, glow, ring, scatter, trace_line }
 
 const rings_per_touch = 4
 const spray_seconds = 1.3
@@ -19,37 +19,50 @@ pub fn reach_of(touch: Touch) -> F64 {
 fn ring_shares(age: F64) -> List<F64> {
   spread = 0.03 + 0.8 * (1.0 - (-age / 0.9).exp()) + 0.09 * age
   List
-    .filled_by(rings_per_touch, ring => spread - F64(ring) / F64(rings_per_touch))
+    .filled_by(rings_per_touch, older => spread - F64(older) / F64(rings_per_touch))
     .filter(share => share > 0.0)
     .map(share => share.floor_mod(1.0))
 }
 
+fn color_of(touch: Touch, palette: Palette) -> Color {
+  if touch.is_lift() { gold } else { palette.light }
+}
+
 pub fn draw_rings(pen: Pen, camera: Camera, palette: Palette, play: Play) {
-  for index, touch in play.run.touches {
-    (place, height) = (touch.arrival.place, touch.arrival.surface.height)
+  for touch in play.run.touches {
+    (place, height, reach) = (touch.arrival.place, touch.arrival.surface.height, reach_of(touch))
     depth = camera.depth_of(place)
-    if depth < -reach_of(touch) { continue }
+    if depth < -reach { continue }
 
-    color = if touch.is_lift() { gold } else { palette.light }
-    replayed = play.seconds_since_replay(index)
-    if 0.0 <= replayed < 1.0 and camera.project(place, height: height) is some(at) {
-      glow(
-        pen,
-        at,
-        1.2 * reach_of(touch) * at.scale,
-        color,
-        1.0 - replayed,
-        squash: min(camera.height / depth, 1.0),
-      )
-    }
-
-    pen.line_width = (0.03 * camera.focal_length / max(depth, 5.0)).clamp(1.3, 3.0)
+    // Small rings get fine lines, or a string of them would merge into a stripe.
+    pen.line_width = (0.028 * reach * camera.focal_length / max(depth, 5.0)).clamp(0.55, 2.6)
     for share in ring_shares(play.age_of(touch)) {
-      pen.stroke_style = color.css(0.9 * (1.0 - share * share))
+      pen.stroke_style = color_of(touch, palette).css(0.9 * (1.0 - share * share))
       pen.begin_path()
-      trace_ring(pen, camera, place, height, reach_of(touch) * share * share.sqrt())
+      trace_line(pen, ring(place, reach * share.pow(1.5)).map(rim => {
+        if 0.0 < rim.y < play.run.water.width { camera.project(rim, height: height) } else { none }
+      }))
+
       pen.stroke()
     }
+  }
+}
+
+pub fn draw_replay(pen: Pen, camera: Camera, palette: Palette, play: Play) {
+  for index, touch in play.run.touches {
+    age = play.seconds_since_replay(index)
+    if age < 0.0 or age >= 1.0 { continue }
+
+    at = camera.project(touch.arrival.place, height: touch.arrival.surface.height) else continue
+    squash = min(camera.height / camera.depth_of(touch.arrival.place), 1.0)
+    glow(
+      pen,
+      at,
+      1.2 * reach_of(touch) * at.scale,
+      color_of(touch, palette),
+      1.0 - age,
+      squash: squash,
+    )
   }
 }
 
@@ -58,7 +71,7 @@ pub fn draw_spray(pen: Pen, camera: Camera, palette: Palette, play: Play) {
     age = play.age_of(touch)
     if age >= spray_seconds { continue }
 
-    color = if touch.is_lift() { gold } else { palette.light }
+    color = color_of(touch, palette)
     if camera.project(touch.arrival.place, height: touch.arrival.surface.height) is some(at) {
       glow(pen, at, (0.7 + 2.0 * age) * at.scale, color, max(0.8 - 2.0 * age, 0.0), squash: 0.45)
     }

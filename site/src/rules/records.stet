@@ -19,6 +19,10 @@ pub fn Records.add(edit self, lake: Str, run: Best) -> Best {
   claim every name, best in old @bests { name == lake or @best_on(name) == best }
 
   before = copy @best_on(lake)
-  @bests[lake] = Best { meters: max(before.meters, run.meters), skips: max(before.skips, run.skips) }
+  @bests[lake] = Best {
+    meters: max(before.meters, run.meters),
+    skips: max(before.skips, run.skips),
+  }
+
   before
 }
