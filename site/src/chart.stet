@@ -7,21 +7,45 @@ const half_width = 58.0
 
 pub view Chart(run: Run, seconds: F64, best_meters: Int) {
   width = run.water.width
-  <svg class="chart" viewBox="{-half_width} {-width - 8.0} {2.0 * half_width} {width + 16.0}" role="img" aria-label="Map of the crossing">
+
+  <svg
+    class="chart"
+    viewBox="{-half_width} {-width - 8.0} {2.0 * half_width} {width + 16.0}"
+    role="img"
+    aria-label="Map of the crossing"
+  >
     <g transform="scale(1 -1)">
-      <path class="shore" d="M{-half_width} -4H{half_width}M{-half_width} {width + 4.0}H{half_width}"/>
-      if 0.0 < F64(best_meters) < width { <path class="record" d="M{-half_width} {best_meters}H{half_width}"/> }
+      <path
+        class="shore"
+        d="M{-half_width} -4H{half_width}M{-half_width} {width + 4.0}H{half_width}"
+      />
+      if 0.0 < F64(best_meters) < width {
+        <path class="record" d="M{-half_width} {best_meters}H{half_width}"/>
+      }
       for index, patch in run.water.patches key index {
-        <circle class={if patch.waves == :chop { "chop" } else { "swell" }} cx={patch.middle.x} cy={patch.middle.y} r={patch.radius}/>
+        <circle
+          class={if patch.waves == :chop { "chop" } else { "swell" }}
+          cx={patch.middle.x}
+          cy={patch.middle.y}
+          r={patch.radius}
+        />
       }
       for index, boat in run.water.boats key index {
         <polyline class="wake" points={points(wake_outline(boat, seconds))}/>
       }
-      <polyline class="trail" points={points([Vector {}] + run.touches.map(touch => touch.arrival.place) + [run.place()])}/>
+      <polyline
+        class="trail"
+        points={points([Vector {}] + run.touches.map(touch => touch.arrival.place) + [run.place()])}
+      />
 
-      // A stone that strays off the map is held at its edge, still pointing the way that it's going.
+      // A stone that strays off the map is held at its edge, still pointing the way that it's
+      // going.
       x = run.place().x.clamp(6.0 - half_width, half_width - 6.0)
-      <path class="stone" d="M0 7L5 -5L0 -2L-5 -5Z" transform="translate({x.round_to(1)} {run.place().y.round_to(1)}) rotate({-run.heading().round()})"/>
+      <path
+        class="stone"
+        d="M0 7L5 -5L0 -2L-5 -5Z"
+        transform="translate({x.round_to(1)} {run.place().y.round_to(1)}) rotate({-run.heading().round()})"
+      />
     </g>
   </svg>
 }

@@ -13,7 +13,9 @@ pub type Detail { pixels: F64 = 120_000.0 }
 
 pub fn Detail.new() -> Detail { Detail {} }
 
-pub fn Detail.pixels_for(self, screen: Screen) -> F64 { min(@pixels, 0.4 * screen.width * screen.height) }
+pub fn Detail.pixels_for(self, screen: Screen) -> F64 {
+  min(@pixels, 0.4 * screen.width * screen.height)
+}
 
 pub fn Detail.adjust(edit self, drawing_millis: F64) {
   if drawing_millis > slowest_millis { @pixels = max(@pixels * 0.95, fewest_pixels) }

@@ -4,11 +4,19 @@ import ./rules/run { Ending }
 import ./rules/touch { Touch }
 
 // A note starts after `delay` seconds, and slides to `bend` times its pitch as it dies away.
-pub data Note { hertz: F64, delay: F64 = 0.0, seconds: F64 = 0.9, volume: F64 = 0.16, bend: F64 = 1.0 }
+pub data Note {
+  hertz: F64,
+  delay: F64 = 0.0,
+  seconds: F64 = 0.9,
+  volume: F64 = 0.16,
+  bend: F64 = 1.0,
+}
 
 const scale = [0, 2, 4, 7, 9]
 
-fn pitch(step: Int) -> F64 { 220.0 * (F64(12 * (step / 5) + scale[step % 5]) / 12.0).exp2() }
+fn pitch(step: Int) -> F64 {
+  220.0 * (F64(12 * (step / 5) + scale[step % 5]) / 12.0).exp2()
+}
 
 // The pitch rises as the stone slows, so the player can hear its speed running out.
 pub fn note_for(touch: Touch) -> Note {
@@ -19,7 +27,11 @@ pub fn notes_for_touch(touch: Touch) -> List<Note> {
   note = note_for(touch)
   match outlook_of(touch) {
     :clean => [note]
-    :lift => [note, Note { hertz: 1.5 * note.hertz, delay: 0.08 }, Note { hertz: 2.0 * note.hertz, delay: 0.16 }]
+    :lift => [
+      note,
+      Note { hertz: 1.5 * note.hertz, delay: 0.08 },
+      Note { hertz: 2.0 * note.hertz, delay: 0.16 },
+    ]
     :rough => [Note { ..note, seconds: 0.22, bend: 0.8 }]
     :sink => [Note { hertz: 130.0, seconds: 0.3, volume: 0.4, bend: 3.0 }]
   }
@@ -30,7 +42,8 @@ pub fn notes_for_ending(ending: Ending) -> List<Note> {
   match ending {
     :sank(_) => []
     :hit_boat | :came_back => [Note { hertz: 190.0, seconds: 0.14, volume: 0.4, bend: 0.6 }]
-    :crossed => List.filled_by(6, at => Note { hertz: pitch(5 + at), delay: 0.09 * F64(at), seconds: 1.8 })
+    :crossed =>
+      List.filled_by(6, at => Note { hertz: pitch(5 + at), delay: 0.09 * F64(at), seconds: 1.8 })
   }
 }
 

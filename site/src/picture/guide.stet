@@ -52,7 +52,10 @@ fn best_outlook(obstacle: Obstacle, arrival: Arrival) -> Outlook {
   match obstacle {
     :far_shore => :clean
     :near_shore | :boat => :sink
-    :water => outlook_of(Touch(Arrival { ..arrival, tilt: arrival.water_tilt() + Tilt { nose: best_nose } }))
+    :water => outlook_of(Touch(Arrival {
+      ..arrival,
+      tilt: arrival.water_tilt() + Tilt { nose: best_nose },
+    }))
   }
 }
 

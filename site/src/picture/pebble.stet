@@ -37,6 +37,7 @@ pub fn draw_pebble(pen: Pen, camera: Camera, palette: Palette, run: Run, idle_tu
   if pebble.point(camera, 0.9 - turn, 0.3, 1.0) is some(at) {
     glow(pen, at, 0.62 * radius * at.scale, palette.haze, 0.55, squash: 0.6)
   }
+
   draw_markings(pen, camera, palette, pebble)
 }
 

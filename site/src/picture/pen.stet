@@ -55,7 +55,9 @@ pub fn scatter(index: Int, salt: F64) -> F64 {
 }
 
 // The places round a circle that lies flat on the water.
-pub fn ring(middle: Vector, radius: F64) -> List<Vector> { circle.map(spoke => middle + spoke * radius) }
+pub fn ring(middle: Vector, radius: F64) -> List<Vector> {
+  circle.map(spoke => middle + spoke * radius)
+}
 
 pub fn trace_ring(pen: Pen, camera: Camera, middle: Vector, height: F64, radius: F64) {
   trace_line(pen, ring(middle, radius).map(rim => camera.project(rim, height: height)))

@@ -51,12 +51,17 @@ fn draw_shingle(pen: Pen, camera: Camera, palette: Palette, shore: Shore) {
     pen.begin_path()
     for pebble in nearest - 300..nearest + 300 {
       if pebble.floor_mod(3) != tone { continue }
-      place = Vector { x: F64(pebble) / per_meter, y: shore.y + shore.inland * (4.0 * scatter(pebble, 1.0) - 0.15) }
+      place = Vector {
+        x: F64(pebble) / per_meter,
+        y: shore.y + shore.inland * (4.0 * scatter(pebble, 1.0) - 0.15),
+      }
+
       at = camera.project(place) else continue
       radius = (0.03 + 0.11 * scatter(pebble, 2.0).powi(3)) * at.scale
       pen.move_to(at.x + radius, at.y)
       pen.ellipse(at.x, at.y, radius, 0.5 * radius, 0, 0, tau)
     }
+
     pen.fill_style = palette.beach.mix(palette.trees, 0.7 - 0.3 * F64(tone)).css()
     pen.fill()
   }

@@ -20,6 +20,9 @@ pub data Arc { start: Int, from: Vector, height: F64, motion: Motion }
 
 // The arc on which the stone leaves the spot where it arrived.
 pub fn Arc.after(arrival: Arrival, leaving: Motion) -> Arc {
+  claim result.start == arrival.millis and identical(result.motion, leaving)
+  claim identical(result.from, arrival.place) and identical(result.height, arrival.surface.height)
+
   Arc {
     start: arrival.millis,
     from: arrival.place,

@@ -5,10 +5,10 @@ import ./vector { Vector }
 import ./water { Water }
 
 // Records are saved under these names.
-pub table Lake | title: Str | water: Water {
-  heron | "Heron Reach" | heron_reach()
-  ferry | "Ferry Sound" | ferry_sound()
-  long | "Long Water" | long_water()
+pub table Lake | title: Str    | water: Water {
+  heron        | "Heron Reach" | heron_reach()
+  ferry        | "Ferry Sound" | ferry_sound()
+  long         | "Long Water"  | long_water()
 }
 
 fn heron_reach() -> Water {

@@ -61,6 +61,15 @@ pub fn Run.tick(edit self, push: Tilt) {
       and touch.is_skip() == (@ending is none)
   }
 
+  // It's judged at the speed and heading that its arc has there.
+  claim if meets_water and @touches.last() is some(touch) {
+    identical(
+      touch.arrival.motion.speed,
+      (old @hop).arc.speed_at_height(touch.arrival.surface.height),
+    ) and identical(touch.arrival.motion.heading, (old @hop).arc.motion.heading)
+  }
+
+  // A run that's over stays as it is.
   claim if old @ending is not none { identical(self, old self) }
 
   if @ending is not none { return }
