@@ -35,3 +35,22 @@ test "the map shows the lake, the trail and the stone" {
   // The first boat starts at x = 16.6, and has gone 1.3 m to the right.
   expect tab.count(css(`.wake[points="-13.1,57.0 17.9,46.0 -13.1,35.0"]`)) == 1
 }
+
+test "the map's arrow turns the way that the stone does" {
+  tab = throw_stone()
+  tab.key_down("right")
+  wait(1600ms)
+
+  // A lean of about 27 degrees turns a fresh stone by 10. The map's y points up, so that's
+  // negative.
+  expect (tab.attribute(css(".stone"), "transform") else "").ends_with("rotate(-10)")
+}
+
+test "the dial shows the angle to the wave that's coming, and not to the horizon" {
+  set_time_limit(120s)
+  tab = throw_stone()
+
+  // Left alone, the stone keeps its nose at about 19 degrees, and comes to a wake's face at 40 m.
+  wait(5400ms)
+  expect tab.texts(css("#advice")) == ["Wake lift"] and 8.0 < dial(tab).0 < 13.0
+}

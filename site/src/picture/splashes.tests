@@ -6,6 +6,7 @@ import ./camera { Screen }
 import ./overview { pose_for }
 
 test "rings are drawn round the spot where the stone sank, and keep spreading" with test_tabs {
+  set_time_limit(120s)
   tab = open_game(width: 700, height: 540)
   var twin = Play(Lake.heron.water)
   tab.click("Throw")

@@ -1,4 +1,5 @@
 import ./boat { Boat }
+import ./lake { Lake }
 import ./patch { Patch }
 
 const still = Water { width: 1000.0 }
@@ -90,4 +91,16 @@ test "there's one touch for each time that the stone comes down" (leans: List<(L
   }
 
   expect run.touches.size == landings
+}
+
+test "a touch on a wake counts as a lift only if it adds speed" {
+  // Left alone, the stone meets the first lake's wake more than once, but only once on a good face.
+  run = finished(Lake.heron.water)
+  expect run.touches.count(touch => touch.arrival.surface.wake > 0.0) > 1 and run.lifts() == 1
+}
+
+test "a stone that's left alone starts flat, and wobbles more as the run takes its spin" {
+  run = finished(Lake.heron.water)
+  wobble = run.touches.map(touch => touch.arrival.tilt.edge.abs())
+  expect wobble[..4].all(edge => edge < 1.0) and wobble[20..].any(edge => edge > 5.0)
 }
