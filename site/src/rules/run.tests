@@ -104,3 +104,12 @@ test "a stone that's left alone starts flat, and wobbles more as the run takes i
   wobble = run.touches.map(touch => touch.arrival.tilt.edge.abs())
   expect wobble[..4].all(edge => edge < 1.0) and wobble[20..].any(edge => edge > 5.0)
 }
+
+test "the stone is steered with the spin that it has left" {
+  var run = Run(still)
+  while run.skips() < 10 { run.tick(Tilt {}) }
+  var expected = copy run.stone
+  expected.steer(Tilt { edge: 1.0 }, run.spin(), 0.001)
+  run.tick(Tilt { edge: 1.0 })
+  expect run.spin() < 0.8 and run.stone == expected
+}
