@@ -10,6 +10,9 @@ import ./pen { Pen, fill_circle, glow, ring, scatter, trace_line }
 const rings_per_touch = 4
 const spray_seconds = 1.3
 
+// In pixels. The last touches of a long run are tiny from above, and still have to light up.
+const smallest_glow = 16.0
+
 // How far a touch's rings spread before they fade, in meters.
 pub fn reach_of(touch: Touch) -> F64 {
   if touch.is_skip() { 0.6 + 0.45 * touch.arrival.motion.speed } else { 6.0 }
@@ -58,7 +61,7 @@ pub fn draw_replay(pen: Pen, camera: Camera, palette: Palette, play: Play) {
     glow(
       pen,
       at,
-      1.2 * reach_of(touch) * at.scale,
+      max(1.2 * reach_of(touch) * at.scale, smallest_glow),
       color_of(touch, palette),
       1.0 - age,
       squash: squash,
