@@ -49,7 +49,7 @@ test "a good pilot crosses by the keys, sees every touch light up, and goes on t
       arrival = twin.run.touches[seen].arrival
       camera = Camera(pose_for(twin, screen, false), screen)
       at = camera.project(arrival.place, height: arrival.surface.height) else panic("it's in view")
-      expect tab.color_at(css("canvas"), at.x, at.y).r > 170
+      expect tab.color_at(css("canvas"), at.x.floor(), at.y.floor()).r > 170
       seen += 1
     }
   }
