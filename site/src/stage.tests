@@ -45,11 +45,13 @@ test "a good pilot crosses by the keys, sees every touch light up, and goes on t
   while seen < twin.run.touches.size {
     wait(200ms)
     twin.advance(0.2, Tilt {})
-    while seen < twin.run.touches.size and twin.seconds_since_replay(seen) >= 0.0 {
+
+    // Some touches are due exactly at a frame, where the two clocks may round to different sides.
+    while seen < twin.run.touches.size and twin.seconds_since_replay(seen) >= 0.001 {
       arrival = twin.run.touches[seen].arrival
       camera = Camera(pose_for(twin, screen, false), screen)
       at = camera.project(arrival.place, height: arrival.surface.height) else panic("it's in view")
-      expect tab.color_at(css("canvas"), at.x.floor(), at.y.floor()).r > 170
+      expect tab.color_at(css("canvas"), at.x, at.y).r > 170
       seen += 1
     }
   }
