@@ -24,6 +24,8 @@ orange for a rough skip and red for a sinking. The dots show the hop after that.
 stone's angle to the water at the marker, so keep its dot near the cross.
 
 - A wave's face is a ramp, or a banked turn if you meet it at a slant. Tip the stone to match it.
+- A touch lasts 60 ms. If a wave rises into the stone's path in that time, the stone rides up it, and
+  leaves a little more steeply but no faster.
 - A wake's rising face adds speed. Chop drains speed and spin. Hitting a boat ends the run.
 - Spin never comes back. At first the stone is slow to answer, answers a little sideways, and levels
   itself. Below about 43% spin it's quick to turn, and falls over if it's left alone.

@@ -1,7 +1,7 @@
 // Marks where the stone will touch, and where it would go from there with its present tilt.
 import browser
 import ../outlook { Outlook, outlook_of }
-import ../rules/hop { Arc, Hop, Obstacle }
+import ../rules/hop { Hop, Obstacle }
 import ../rules/run { Run }
 import ../rules/tilt { Tilt }
 import ../rules/touch { Arrival, Touch }
@@ -17,7 +17,7 @@ pub fn draw_guide(pen: Pen, camera: Camera, run: Run) {
   color = outlook_of(touch).color
   (place, height) = (touch.arrival.place, touch.arrival.surface.height)
   if touch.outcome is :skipped(leaving) {
-    draw_next_hop(pen, camera, run, Hop(Arc.after(touch.arrival, leaving), run.water), color)
+    draw_next_hop(pen, camera, run, Hop.after(touch.arrival, leaving, run.water), color)
   }
 
   pen.fill_style = color

@@ -7,7 +7,7 @@ import ./water { Water }
 
 const gravity = 9.8
 
-// A touch lasts this long, so a stone that's still leaving the water isn't taken to be landing.
+// A touch lasts this long, so the stone can't come down on the water again any sooner.
 pub const touch_millis = 60
 
 pub type Obstacle = water | far_shore | near_shore | boat
@@ -48,7 +48,7 @@ pub fn Arc.speed_at_height(self, height: F64) -> F64 {
   max(@motion.speed * @motion.speed + 2.0 * gravity * (@height - height), 0.0).sqrt()
 }
 
-fn Arc.obstacle_at(self, millis: Int, water: Water) -> Obstacle? {
+pub fn Arc.obstacle_at(self, millis: Int, water: Water) -> Obstacle? {
   (place, height, seconds) = (@place_at(millis), @height_at(millis), to_seconds(millis))
   if water.boats.any(boat => boat.is_hit(place, height, seconds)) { return :boat }
   if height > water.surface_at(place, seconds).height { return none }
@@ -56,21 +56,49 @@ fn Arc.obstacle_at(self, millis: Int, water: Water) -> Obstacle? {
 }
 
 pub type Hop { pub readonly arc: Arc, pub readonly end: Int, pub readonly obstacle: Obstacle }
-  claim @end >= @arc.start + touch_millis
+  claim @end > @arc.start
+
+pub spec fn Hop.ends_at_first_obstacle(self, water: Water) -> Bool {
+  @arc.obstacle_at(@end, water) == @obstacle
+    and every millis in @arc.start + 1..@end { @arc.obstacle_at(millis, water) is none }
+}
 
 pub fn Hop.new(arc: Arc, water: Water) -> Hop {
-  // A hop ends at the first thing that the stone meets.
-  claim identical(result.arc, arc)
-  claim arc.obstacle_at(result.end, water) == result.obstacle
-  claim every millis in arc.start + touch_millis..result.end {
-    arc.obstacle_at(millis, water) is none
-  }
+  claim identical(result.arc, arc) and result.ends_at_first_obstacle(water)
 
-  var end = arc.start + touch_millis
+  var end = arc.start + 1
   loop {
     if arc.obstacle_at(end, water) is some(obstacle) { return Hop { arc, end, obstacle } }
     end += 1
   }
+}
+
+// The stone leaves as its touch sent it, unless that would put it back in the water before the
+// touch was over. Then only its climb differs, and it does stay out of the water for that long.
+pub spec fn Hop.follows(self, arrival: Arrival, leaving: Motion, water: Water) -> Bool {
+  sent = Arc.after(arrival, leaving)
+  is_blocked = any millis: Int {
+    0 < millis - sent.start < touch_millis and sent.obstacle_at(millis, water) == :water
+  }
+
+  (identical(@arc, sent) or is_blocked)
+    and identical(@arc, Arc.after(arrival, Motion { ..leaving, climb: @arc.motion.climb }))
+    and (@obstacle != :water or @end >= arrival.millis + touch_millis)
+}
+
+// The hop that follows a skip. If a wave rises into the stone's path before the touch is over, the
+// stone rides up it, and leaves just steeply enough to stay clear.
+pub fn Hop.after(arrival: Arrival, leaving: Motion, water: Water) -> Hop {
+  claim result.follows(arrival, leaving, water) and result.ends_at_first_obstacle(water)
+
+  var hop = Hop(Arc.after(arrival, leaving), water)
+  while hop.obstacle == :water and hop.end < arrival.millis + touch_millis {
+    climb = hop.arc.motion.climb + 0.1
+    if climb > 90.0 { panic("no wave rises as fast as a stone that skips") }
+    hop = Hop(Arc.after(arrival, Motion { ..leaving, climb }), water)
+  }
+
+  hop
 }
 
 // How the stone will meet the water, if it has this tilt by then.

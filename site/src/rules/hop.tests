@@ -1,5 +1,8 @@
+import random
 import ./boat { Boat }
+import ./lake { Lake }
 import ./patch { Patch }
+import ./touch { Touch }
 
 // This rises at 5 m/s and goes forward at 8.66, so it's back down after 1.021 s and 8.84 m.
 fn lob(y: F64, heading: F64 = 0.0) -> Arc {
@@ -36,4 +39,36 @@ test "a hop clears a boat at its top, and hits one near its end" {
   (y, obstacle) = each((14.4, Obstacle.water), (18.5, Obstacle.boat))
   boat = Boat { start: Vector { x: -3.5, y }, bow: Vector { x: 1.0 } }
   expect Hop(lob(10.0), Water { ..still, boats: [boat] }).obstacle == obstacle
+}
+
+test "a hop can end in its first milliseconds" {
+  // The stone leaves 20 cm from the boat's side, and covers 8.66 mm each millisecond.
+  boat = Boat { start: Vector { x: -2.6, y: 11.05 }, bow: Vector { x: 1.0 } }
+  hop = Hop(lob(10.0), Water { ..still, boats: [boat] })
+  expect hop.obstacle == :boat and hop.end == 2024
+}
+
+test "a stone that skips low in front of a wave rides up it, by only a few degrees" {
+  water = each(Lake.heron, Lake.ferry, Lake.long).water
+  var rng = random.new(1), ridden = 0
+  for _ in 0..10_000 {
+    place = Vector { x: 80.0 * rng.float() - 40.0, y: water.width * rng.float() }
+    millis = (80.0 * place.y).to_int_clamped() + rng.below(6000)
+    surface = water.surface_at(place, to_seconds(millis))
+    if surface.is_still() { continue }
+
+    heading = 360.0 * rng.float()
+    motion = Motion { speed: 4.0 + 15.0 * rng.float(), heading, climb: -10.0, spin: 0.8 }
+    tilt = surface.tilt(heading) + Tilt { nose: 10.0 * rng.float() }
+    arrival = Arrival { millis, place, surface, motion, tilt }
+    :skipped(leaving) = Touch(arrival).outcome else continue
+    climb = Hop.after(arrival, leaving, water).arc.motion.climb
+    if climb == leaving.climb { continue }
+
+    ridden += 1
+    lower = Hop(Arc.after(arrival, Motion { ..leaving, climb: climb - 0.1 }), water)
+    expect 0.0 < climb - leaving.climb < 10.0 and lower.end < millis + 60
+  }
+
+  expect ridden > 10
 }

@@ -19,6 +19,12 @@ pub fn fly(water: Water, pilot: Pilot, reaction_millis: Int = 70) -> Run {
   run
 }
 
+// The push that brings the stone toward a tilt, as a steady hand on the joystick would.
+pub fn push_toward(run: Run, wanted: Tilt) -> Tilt {
+  error = (wanted - run.stone.tilt) / 8.0
+  Tilt { nose: error.nose.clamp(-1.0, 1.0), edge: error.edge.clamp(-1.0, 1.0) }
+}
+
 pub fn Pilot.push(self, run: Run) -> Tilt {
   coming = run.forecast() else return Tilt {}
   course = match self {

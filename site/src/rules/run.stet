@@ -28,12 +28,14 @@ pub type Run {
   claim every i in 1..@touches.size {
     @touches[i].arrival.millis >= @touches[i - 1].arrival.millis + touch_millis
   }
-  // While the stone flies, it has skipped at every touch, and is on the arc that the last gave it.
+  // No millisecond of a hop is overlooked, and it's this run's own water that ends it.
+  claim @hop.ends_at_first_obstacle(@water)
+  // While the stone flies, it has skipped at every touch, and is on the hop that the last gave it.
   claim if @ending is none {
-    @millis < @hop.end and @touches.all(touch => touch.is_skip())
+    @hop.arc.start <= @millis < @hop.end and @touches.all(touch => touch.is_skip())
   }
   claim if @ending is none and @touches.last() is some(last) {
-    last.outcome is :skipped(leaving) and identical(@hop.arc, Arc.after(last.arrival, leaving))
+    last.outcome is :skipped(leaving) and @hop.follows(last.arrival, leaving, @water)
   }
 
 pub fn Run.new(water: Water) -> Run {
@@ -42,8 +44,11 @@ pub fn Run.new(water: Water) -> Run {
 
 // Moves on by one millisecond.
 pub fn Run.tick(edit self, push: Tilt) {
-  spec meets_water =
-    old @ending is none and old @millis + 1 == old @hop.end and old @hop.obstacle == :water
+  spec was_flying = old @ending is none
+  spec met = (old @hop).arc.obstacle_at(old @millis + 1, old @water)
+  spec meets_water = was_flying and met == :water
+
+  claim if was_flying { @millis == old @millis + 1 and identical(@water, old @water) }
 
   // A touch is added just when the stone meets the water, and the earlier ones are left alone.
   claim @touches.size == old @touches.size + if meets_water { 1 } else { 0 }
@@ -86,7 +91,7 @@ pub fn Run.tick(edit self, push: Tilt) {
       match touch.outcome {
         :sank(fault) => @ending = :sank(fault)
         :skipped(leaving) => {
-          @hop = Hop(Arc.after(touch.arrival, leaving), @water)
+          @hop = Hop.after(touch.arrival, leaving, @water)
           @stone.jolt(leaving.spin, touch.arrival.surface.chop)
         }
       }

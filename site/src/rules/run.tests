@@ -1,6 +1,7 @@
 import ./boat { Boat }
 import ./lake { Lake }
 import ./patch { Patch }
+import ./pilots { push_toward }
 
 const still = Water { width: 1000.0 }
 
@@ -57,9 +58,7 @@ type Lean = Int where -2 <= it <= 2
 // Holds each of `leans` for 150 ms in turn, on top of a correction that keeps the stone going.
 fn push_for(run: Run, leans: [(Lean, Lean)]) -> Tilt {
   (nose, edge) = leans.get(run.millis / 150 % max(leans.size, 1)) else (0, 0)
-  wanted = Tilt { nose: 22.0 + 9.0 * F64(nose), edge: 14.0 * F64(edge) }
-  error = (wanted - run.stone.tilt) / 8.0
-  Tilt { nose: error.nose.clamp(-1.0, 1.0), edge: error.edge.clamp(-1.0, 1.0) }
+  push_toward(run, Tilt { nose: 22.0 + 9.0 * F64(nose), edge: 14.0 * F64(edge) })
 }
 
 // This measures the stone from outside, by how it moves over one millisecond.
@@ -91,6 +90,39 @@ test "there's one touch for each time that the stone comes down" (leans: List<(L
   }
 
   expect run.touches.size == landings
+}
+
+// Watches a run from outside. In the very millisecond that the stone is first in the water or in a
+// boat, it has to touch or stop, and it may do neither at any other time.
+fn expect_judged_on_the_spot(water: Water, wanted: Tilt) {
+  var run = Run(water)
+  while run.ending is none {
+    (arc, touches) = (copy run.hop.arc, run.touches.size)
+    run.tick(push_toward(run, wanted))
+    (place, height, seconds) =
+      (arc.place_at(run.millis), arc.height_at(run.millis), to_seconds(run.millis))
+    is_in_boat = water.boats.any(boat => boat.is_hit(place, height, seconds))
+    is_down = height <= water.surface_at(place, seconds).height
+    expect (is_in_boat or is_down) == (run.touches.size > touches or run.ending is not none)
+  }
+}
+
+test "a low skip in front of a wave isn't judged past the spot where it meets the water" {
+  // The stone used to be under the water from 2920 ms until it was judged at 2933.
+  expect_judged_on_the_spot(Lake.heron.water, Tilt { nose: 5.0, edge: -11.0 })
+}
+
+test "a stone that skips just short of a boat hits it at once" {
+  // The stone used to be inside the hull from 8011 ms until it hit at 8030.
+  expect_judged_on_the_spot(Lake.long.water, Tilt { nose: 8.0, edge: 10.0 })
+}
+
+test "low skips are judged on the spot, on every lake" {
+  water = each(Lake.heron, Lake.ferry, Lake.long).water
+  nose = each(4.0, 6.0, 8.0)
+  for edge in -20..=20 {
+    expect_judged_on_the_spot(water, Tilt { nose, edge: F64(edge) })
+  }
 }
 
 test "a touch on a wake counts as a lift only if it adds speed" {
