@@ -45,6 +45,11 @@ pub fn Arc.height_at(self, millis: Int) -> F64 {
 
 // The air takes nothing, so the stone only trades height for speed.
 pub fn Arc.speed_at_height(self, height: F64) -> F64 {
+  // Back at the height that it left from, it has the speed that it left with, but for rounding.
+  claim if height == @height and height.abs() <= 1000.0 {
+    @motion.speed - 1e-6 <= result <= @motion.speed + 1e-6
+  }
+
   max(@motion.speed * @motion.speed + 2.0 * gravity * (@height - height), 0.0).sqrt()
 }
 

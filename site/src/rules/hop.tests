@@ -2,7 +2,7 @@ import random
 import ./boat { Boat }
 import ./lake { Lake }
 import ./patch { Patch }
-import ./touch { Touch }
+import ./touch { Share, Touch }
 
 // This rises at 5 m/s and goes forward at 8.66, so it's back down after 1.021 s and 8.84 m.
 fn lob(y: F64, heading: F64 = 0.0) -> Arc {
@@ -18,6 +18,11 @@ test "a hop over still water comes down as fast as it went up" {
   expect hop.end == 3021 and hop.obstacle == :water
   expect arrival.place.y.is_near(18.84, 0.01)
   expect arrival.motion.speed == 10.0 and arrival.motion.climb.is_near(-30.0, 0.1)
+}
+
+test "a stone lands with the spin that it left with, however little" (spin: Share) {
+  arc = Arc { ..lob(10.0), motion: Motion { ..lob(10.0).motion, spin } }
+  expect Hop(arc, still).arrival(still, Tilt {}).motion.spin == spin
 }
 
 test "a hop ends early, and slower, on a crest" {

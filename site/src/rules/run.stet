@@ -2,7 +2,7 @@
 import ./hop { Arc, Hop, to_seconds, touch_millis }
 import ./stone { Stone }
 import ./tilt { Tilt }
-import ./touch { Motion, Touch }
+import ./touch { Motion, Touch, energy, skip_is_never_made_up }
 import ./vector { Vector }
 import ./verdict { Fault }
 import ./water { Water }
@@ -66,12 +66,28 @@ pub fn Run.tick(edit self, push: Tilt) {
       and touch.is_skip() == (@ending is none)
   }
 
-  // It's judged at the speed and heading that its arc has there.
+  // It's judged at the speed, heading and spin that its arc has there.
   claim if meets_water and @touches.last() is some(touch) {
     identical(
       touch.arrival.motion.speed,
       (old @hop).arc.speed_at_height(touch.arrival.surface.height),
-    ) and identical(touch.arrival.motion.heading, (old @hop).arc.motion.heading)
+    )
+      and identical(touch.arrival.motion.heading, (old @hop).arc.motion.heading)
+      and identical(touch.arrival.motion.spin, (old @hop).arc.motion.spin)
+  }
+
+  // Only a touch changes the stone's arc, so steering can't give it speed or spin.
+  claim if not meets_water { identical(@hop, old @hop) }
+
+  // Spin never comes back.
+  claim @spin() <= (old self).spin()
+
+  // From one touch of still water to the next, the stone only ever loses energy.
+  claim if meets_water and @touches.size >= 2 {
+    (earlier, later) = (@touches[@touches.size - 2].arrival, @touches[@touches.size - 1].arrival)
+    if earlier.surface.is_still() and later.surface.is_still() {
+      energy(later.motion) < energy(earlier.motion)
+    }
   }
 
   // A run that's over stays as it is.
@@ -88,9 +104,14 @@ pub fn Run.tick(edit self, push: Tilt) {
     :boat => @ending = :hit_boat
     :water => {
       touch = Touch(@hop.arrival(@water, @stone.tilt))
+      if @touches.last() is some(last) and last.outcome is :skipped(left) {
+        proof skip_is_never_made_up(last, left, touch.arrival.motion)
+      }
+
       match touch.outcome {
         :sank(fault) => @ending = :sank(fault)
         :skipped(leaving) => {
+          proof skip_is_never_made_up(touch, leaving, leaving)
           @hop = Hop.after(touch.arrival, leaving, @water)
           @stone.jolt(leaving.spin, touch.arrival.surface.chop)
         }

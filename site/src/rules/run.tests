@@ -1,7 +1,7 @@
 import ./boat { Boat }
 import ./lake { Lake }
 import ./patch { Patch }
-import ./pilots { push_toward }
+import ./pilots { fly, push_toward }
 
 const still = Water { width: 1000.0 }
 
@@ -61,7 +61,7 @@ fn push_for(run: Run, leans: [(Lean, Lean)]) -> Tilt {
   push_toward(run, Tilt { nose: 22.0 + 9.0 * F64(nose), edge: 14.0 * F64(edge) })
 }
 
-// This measures the stone from outside, by how it moves over one millisecond.
+// This measures the stone's speed from outside, by how it moves over one millisecond.
 fn measured_energy(run: Run) -> F64 {
   arc = run.hop.arc
   level = (arc.place_at(run.millis + 1) - arc.place_at(run.millis - 1)) / 0.002
@@ -69,13 +69,20 @@ fn measured_energy(run: Run) -> F64 {
   0.5 * (level.dot(level) + rising * rising) + 9.8 * run.height()
 }
 
-test "over still water, no steering ever raises the stone's energy" (leans: List<(Lean, Lean)>) {
+test "over still water, no steering raises the stone's energy or spin" (leans: List<(Lean, Lean)>) {
   var run = Run(still)
   while run.ending is none {
-    before = measured_energy(run)
+    (energy_before, spin_before) = (measured_energy(run), run.spin())
     run.tick(push_for(run, leans))
-    expect measured_energy(run) <= before + 1e-6
+    expect measured_energy(run) <= energy_before + 1e-6 and run.spin() <= spin_before
   }
+}
+
+test "spin keeps falling to the very end of a long run" {
+  run = fly(each(Lake.heron, Lake.ferry, Lake.long).water, :hunting)
+  spins = run.touches.map(touch => touch.arrival.motion.spin)
+  for i in 1..spins.size { expect spins[i] < spins[i - 1] }
+  expect spins[0] == 1.0 and run.spin() < 0.43
 }
 
 test "there's one touch for each time that the stone comes down" (leans: List<(Lean, Lean)>) {

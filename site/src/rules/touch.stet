@@ -43,7 +43,7 @@ pub type Touch { pub readonly arrival: Arrival, pub readonly outcome: Outcome }
   }
   // In fact nothing but a wake adds speed, and every skip costs some spin.
   claim if @outcome is :skipped(leaving) and @arrival.surface.wake == 0.0 {
-    leaving.speed < @arrival.motion.speed
+    leaving.speed < @arrival.motion.speed - 0.1
   }
   claim if @outcome is :skipped(leaving) { leaving.spin <= 0.99 * @arrival.motion.spin }
 
@@ -54,6 +54,19 @@ pub fn Touch.new(arrival: Arrival) -> Touch {
     :skip => Touch { arrival, outcome: :skipped(rebound(arrival)) }
     :sink(fault) => Touch { arrival, outcome: :sank(fault) }
   }
+}
+
+// What a skip takes is far more than rounding in the air could give back.
+pub proof fn skip_is_never_made_up(touch: Touch, leaving: Motion, landing: Motion) {
+  require touch.outcome is :skipped(sent) and identical(sent, leaving)
+  claim leaving.spin <= touch.arrival.motion.spin
+  claim if touch.arrival.surface.is_still()
+      and landing.speed <= leaving.speed + 1e-6
+      and landing.spin == leaving.spin {
+    energy(landing) < energy(touch.arrival.motion)
+  }
+
+  prove 0.99 * touch.arrival.motion.spin <= touch.arrival.motion.spin
 }
 
 pub fn Touch.is_skip(self) -> Bool { @outcome is :skipped(_) }
