@@ -54,6 +54,20 @@ pub fn Arc.speed_at_height(self, height: F64) -> F64 {
 }
 
 pub fn Arc.obstacle_at(self, millis: Int, water: Water) -> Obstacle? {
+  spec spot = @place_at(millis)
+  spec is_in_boat = any boat in water.boats {
+    boat.is_hit(spot, @height_at(millis), to_seconds(millis))
+  }
+
+  spec is_up = @height_at(millis) > water.surface_at(spot, to_seconds(millis)).height
+  claim match result {
+    none => is_up and not is_in_boat
+    some(:boat) => is_in_boat
+    some(:far_shore) => not is_in_boat and not is_up and spot.y >= water.width
+    some(:near_shore) => not is_in_boat and not is_up and spot.y <= 0.0
+    some(:water) => not is_in_boat and not is_up and not (spot.y <= 0.0 or spot.y >= water.width)
+  }
+
   (place, height, seconds) = (@place_at(millis), @height_at(millis), to_seconds(millis))
   if water.boats.any(boat => boat.is_hit(place, height, seconds)) { return :boat }
   if height > water.surface_at(place, seconds).height { return none }

@@ -30,6 +30,10 @@ pub type Run {
   }
   // No millisecond of a hop is overlooked, and it's this run's own water that ends it.
   claim @hop.ends_at_first_obstacle(@water)
+  // Every touch is a skip, but for the last of a run that sank.
+  claim every i, touch in @touches {
+    touch.is_skip() == not (@ending is some(:sank(_)) and i == @touches.size - 1)
+  }
   // While the stone flies, it has skipped at every touch, and is on the hop that the last gave it.
   claim if @ending is none {
     @hop.arc.start <= @millis < @hop.end and @touches.all(touch => touch.is_skip())
@@ -37,8 +41,23 @@ pub type Run {
   claim if @ending is none and @touches.last() is some(last) {
     last.outcome is :skipped(leaving) and @hop.follows(last.arrival, leaving, @water)
   }
+  // A run ends where its last hop does, and in the way that fits what the stone met there.
+  claim if @ending is some(ending) {
+    @millis == @hop.end and match ending {
+      :crossed => @hop.obstacle == :far_shore
+      :came_back => @hop.obstacle == :near_shore
+      :hit_boat => @hop.obstacle == :boat
+      :sank(fault) => @hop.obstacle == :water
+        and @touches.last() is some(last)
+        and last.arrival.millis == @millis
+        and last.outcome == :sank(fault)
+    }
+  }
 
 pub fn Run.new(water: Water) -> Run {
+  claim identical(result.water, water) and identical(result.hop.arc, throw)
+  claim result.millis == 0 and result.touches.is_empty() and result.ending is none
+
   Run { water, millis: 0, stone: Stone {}, hop: Hop(throw, water), touches: [], ending: none }
 }
 
@@ -90,6 +109,9 @@ pub fn Run.tick(edit self, push: Tilt) {
     }
   }
 
+  // A boat or a shore ends the run at once, and nothing ends it in the air.
+  claim if was_flying and not meets_water { (@ending is none) == (met is none) }
+
   // A run that's over stays as it is.
   claim if old @ending is not none { identical(self, old self) }
 
@@ -134,11 +156,23 @@ pub fn Run.height(self) -> F64 { @hop.arc.height_at(@millis) }
 pub fn Run.speed(self) -> F64 { @hop.arc.speed_at_height(@height()) }
 pub fn Run.spin(self) -> F64 { @hop.arc.motion.spin }
 pub fn Run.heading(self) -> F64 { @hop.arc.motion.heading }
-pub fn Run.skips(self) -> Int { @touches.count(touch => touch.is_skip()) }
+
+pub fn Run.skips(self) -> Int {
+  // Each touch scores one skip, except for one that sank the stone.
+  claim result == @touches.size - if @ending is some(:sank(_)) { 1 } else { 0 }
+
+  @touches.count(touch => touch.is_skip())
+}
+
 pub fn Run.lifts(self) -> Int { @touches.count(touch => touch.is_lift()) }
 
 // How far across the stone is, in whole meters. Only a stone on the far shore has gone all the way.
 pub fn Run.meters(self) -> Int {
+  // Nobody is credited with the whole lake unless the stone has come down on the far shore.
+  spec whole = @water.width.to_int_clamped(1, 100_000)
+  claim 0 <= result <= whole and (result == whole) == (@ending == :crossed)
+  claim if result == whole { @place().y >= @water.width }
+
   width = @water.width.to_int_clamped(1, 100_000)
   if @ending == :crossed { width } else { @place().y.floor().to_int_clamped(0, width - 1) }
 }

@@ -44,6 +44,31 @@ test "landing on the far shore isn't a skip either" {
   expect run.ending == :crossed and run.skips() == 1 and run.meters() == 12
 }
 
+test "a stone that hits a boat stops there, and hasn't crossed" {
+  // The throw is down to the deck's height by 7.1 m, and this boat's near side is at 9.15 m.
+  boat = Boat { start: Vector { y: 10.0 }, bow: Vector { x: 1.0 } }
+  run = finished(Water { ..still, boats: [boat] })
+  expect run.ending == :hit_boat and run.touches.is_empty() and run.meters() == 9
+}
+
+test "a stone that comes back to its own shore has gone no distance" {
+  // Thrown homeward from 12 m out, it skips once, 1.2 m from the beach.
+  homeward = Arc {
+    ..throw,
+    from: Vector { y: 12.0 },
+    motion: Motion { ..throw.motion, heading: 180.0 },
+  }
+
+  var run = Run { ..Run(still), hop: Hop(homeward, still) }
+  while run.ending is none { run.tick(Tilt {}) }
+  expect run.ending == :came_back and run.skips() == 1 and run.meters() == 0
+}
+
+test "a stone that sinks just short of the far shore hasn't crossed" {
+  run = finished(Water { width: 11.0 }, push: Tilt { nose: -1.0 })
+  expect run.ending == :sank(:nose_first) and run.meters() == 10
+}
+
 test "the forecast is what happens" {
   var run = Run(rough)
   while run.millis < run.hop.end - 1 { run.tick(Tilt { edge: 0.3 }) }
