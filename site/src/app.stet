@@ -11,6 +11,9 @@ import ./stage { Stage }
 
 const config = site.Config { wasm: ["site/src/picture/shading"] }
 
+// Whatever handlers are added, nothing else can write to what the browser keeps.
+claim never uses Storage.set except [game.finish, sound.toggle]
+
 view Page() {
   <main
     class="dark {game.lake.name}"

@@ -39,6 +39,38 @@ test "a short run leaves a better record alone, even one that another tab set me
   expect tab.texts(css(".lake.heron small")) == ["90 of 250 m"]
 }
 
+test "a run that's given up sets no record, however it's left" {
+  set_time_limit(120s)
+  way = each("Give up", "reload", "close")
+  tab = open_game()
+  tab.click("Throw")
+  wait(2s)
+  expect tab.texts(css(".score p")) == ["1 skip", "14 m of 250"]
+  match way {
+    "reload" => tab.reload()
+    "close" => tab.close()
+    else => for button in ["Pause", way] { tab.click(button) }
+  }
+
+  wait(1s)
+  other = open_game()
+  expect other.stored(:local, "records") is none
+  expect other.texts(css(".lake.heron small")) == ["250 m across"]
+}
+
+test "two tabs that play at once each keep their record" {
+  (first, second) = (open_game(), open_game())
+  second.click(css(".lake.ferry"))
+  for tab in [first, second] {
+    tab.click("Throw")
+    tab.key_down("down")
+  }
+
+  wait(2s)
+  first.reload()
+  expect first.texts(css(".lake small")) == ["10 of 250 m", "10 of 320 m", "420 m across"]
+}
+
 test "the chosen lake is the one that's thrown on" {
   tab = open_game()
   tab.click(css(".lake.long"))

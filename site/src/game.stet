@@ -13,11 +13,15 @@ pub var phase = Phase.ready
 pub var lake = Lake.heron
 pub var play = Play(Lake.heron.water)
 
-live saved = storage.slot("records", Records {})
+live saved = storage.slot("records", Records())
 pub live records = @saved.value
 
 // What the last run had to beat.
 pub var best_before = Best {}
+
+// A run is scored just when it has ended, and under the lake that it was thrown on.
+tested claim (@phase == :over) == (@play.run.ending is not none)
+tested claim @play.run.water == @lake.water
 
 pub fn go_to_beach(chosen: Lake) {
   @lake = chosen
@@ -75,8 +79,8 @@ fn look_back(seconds: F64) {
 
 fn finish() {
   @phase = :over
-  (name, score) = (@lake.name, Best { meters: @play.run.meters(), skips: @play.run.skips() })
-  @best_before = @saved.change(it => it.add(name, score))
+  (name, run) = (@lake.name, copy @play.run)
+  @best_before = @saved.change(it => it.add(name, run))
 }
 
 // A key that's let go in another window is never reported, and nobody is steering meanwhile.
