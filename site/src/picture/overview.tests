@@ -1,20 +1,24 @@
 import ../rules/lake { Lake }
-import ../rules/pilots { Pilot, fly }
+import ../rules/pilots { Pilot, fly, push_toward }
 import ../rules/tilt { Tilt }
 
 const screens = [(1280.0, 800.0), (390.0, 800.0), (800.0, 360.0), (2560.0, 1080.0), (320.0, 480.0)]
 
+fn expect_rings_seen_from(pose: Pose, run: Run, screen: Screen) {
+  camera = Camera(pose, screen)
+  for touch in run.touches {
+    for degrees in 0..360 by 20 {
+      rim = touch.arrival.place + Vector.toward(F64(degrees)) * reach_of(touch)
+      at = camera.project(rim, height: touch.arrival.surface.height) else panic("it's behind")
+      expect 0.0 < at.x < screen.width and 0.0 < at.y < screen.height - result_height(screen)
+    }
+  }
+}
+
 fn expect_every_ring_in_view(run: Run) {
   for (width, height) in screens {
     screen = Screen { width, height }
-    camera = Camera(overview(run, screen), screen)
-    for touch in run.touches {
-      for degrees in 0..360 by 20 {
-        rim = touch.arrival.place + Vector.toward(F64(degrees)) * reach_of(touch)
-        at = camera.project(rim, height: touch.arrival.surface.height) else panic("it's behind")
-        expect 0.0 < at.x < width and 0.0 < at.y < height - result_height(screen)
-      }
-    }
+    expect_rings_seen_from(overview(run, screen), run, screen)
   }
 }
 
@@ -28,4 +32,25 @@ test "the last view holds every ring of a run that dives, or curls round" {
   var run = Run(Lake.heron.water)
   while run.ending is none { run.tick(push) }
   expect_every_ring_in_view(run)
+}
+
+type Pixels = Int where 200 <= it <= 4000
+type Nose = Int where 0 <= it <= 45
+type Edge = Int where -40 <= it <= 40
+
+test "the camera comes to rest on every ring, after any run and in any window" (
+  lake: Lake,
+  nose: Nose,
+  edge: Edge,
+  width: Pixels,
+  height: Pixels,
+  is_calm: Bool,
+) {
+  var play = Play(lake.water)
+  while play.seconds_since_end < 3.4 {
+    play.advance(0.05, push_toward(play.run, Tilt { nose: F64(nose), edge: F64(edge) }))
+  }
+
+  screen = Screen { width: F64(width), height: F64(height) }
+  expect_rings_seen_from(pose_for(play, screen, is_calm), play.run, screen)
 }

@@ -18,6 +18,9 @@ pub fn draw_scene(
   play: Play,
   detail: F64,
 ) {
+  // Every frame has the rings, however the run has ended.
+  claim draw_rings called
+
   backdrop.draw(pen, camera, palette, play, detail)
   draw_rings(pen, camera, palette, play)
   draw_replay(pen, camera, palette, play)

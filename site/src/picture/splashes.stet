@@ -32,22 +32,28 @@ fn color_of(touch: Touch, palette: Palette) -> Color {
 }
 
 pub fn draw_rings(pen: Pen, camera: Camera, palette: Palette, play: Play) {
-  for touch in play.run.touches {
-    (place, height, reach) = (touch.arrival.place, touch.arrival.surface.height, reach_of(touch))
-    depth = camera.depth_of(place)
-    if depth < -reach { continue }
+  // No touch is left out, however old.
+  claim every index in 0..play.run.touches.size { draw_rings_of(index: index) called }
 
-    // Small rings get fine lines, or a string of them would merge into a stripe.
-    pen.line_width = (0.028 * reach * camera.focal_length / max(depth, 5.0)).clamp(0.55, 2.6)
-    for share in ring_shares(play.age_of(touch)) {
-      pen.stroke_style = color_of(touch, palette).css(0.9 * (1.0 - share * share))
-      pen.begin_path()
-      trace_line(pen, ring(place, reach * share.pow(1.5)).map(rim => {
-        if 0.0 < rim.y < play.run.water.width { camera.project(rim, height: height) } else { none }
-      }))
+  for index in 0..play.run.touches.size { draw_rings_of(pen, camera, palette, play, index) }
+}
 
-      pen.stroke()
-    }
+fn draw_rings_of(pen: Pen, camera: Camera, palette: Palette, play: Play, index: Int) {
+  touch = play.run.touches[index]
+  (place, height, reach) = (touch.arrival.place, touch.arrival.surface.height, reach_of(touch))
+  depth = camera.depth_of(place)
+  if depth < -reach { return }
+
+  // Small rings get fine lines, or a string of them would merge into a stripe.
+  pen.line_width = (0.028 * reach * camera.focal_length / max(depth, 5.0)).clamp(0.55, 2.6)
+  for share in ring_shares(play.age_of(touch)) {
+    pen.stroke_style = color_of(touch, palette).css(0.9 * (1.0 - share * share))
+    pen.begin_path()
+    trace_line(pen, ring(place, reach * share.pow(1.5)).map(rim => {
+      if 0.0 < rim.y < play.run.water.width { camera.project(rim, height: height) } else { none }
+    }))
+
+    pen.stroke()
   }
 }
 

@@ -28,3 +28,36 @@ test "rings are drawn round the spot where the stone sank, and keep spreading" w
     }
   }
 }
+
+test "the last view has a ring round every touch of a long run" with test_tabs {
+  set_time_limit(4m)
+  tab = open_game()
+  var twin = Play(Lake.heron.water)
+  tab.click("Throw")
+
+  // By then the replay's glows have faded, and can't be taken for rings.
+  while twin.seconds_since_end < 9.0 {
+    wait(200ms)
+    twin.advance(0.2, Tilt {})
+  }
+
+  // A large, sharp frame keeps the smallest rings apart. A resize starts the frames afresh, so this
+  // waits until one is due, which keeps the twin's clock the same as the page's.
+  wait(100ms)
+  tab.resize(2560, 1440, pixel_ratio: 2.0)
+  wait(200ms)
+  twin.advance(0.4, Tilt {})
+  screen = Screen { width: 2560.0, height: 1440.0 }
+  camera = Camera(pose_for(twin, screen, false), screen)
+  expect twin.run.touches.size == 29 and twin.run.lifts() == 1
+  for touch in twin.run.touches {
+    share = ring_shares(twin.age_of(touch)).first_where(it => 0.45 < it <= 0.7) else panic("one is")
+
+    // A neighbor's ring could cross a few of these spots, but not all. The water's red is under 80.
+    for degrees in 0..360 by 45 {
+      rim = touch.arrival.place + Vector.toward(F64(degrees)) * (reach_of(touch) * share.pow(1.5))
+      at = camera.project(rim, height: touch.arrival.surface.height) else panic("it's in view")
+      expect tab.color_at(css("canvas"), at.x, at.y).r > 100
+    }
+  }
+}
