@@ -80,6 +80,17 @@ test "the cards fit the window, and the result stays clear of the rings" {
   expect not tab.overflows_horizontally(css(".result"))
 }
 
+test "the result stays clear of the rings in a window that's both narrow and short" {
+  set_time_limit(120s)
+  (width, height) = each((568, 320), (480, 320), (320, 480))
+  tab = open_game(width: width, height: height)
+  tab.click("Throw")
+  tab.key_down("down")
+  wait(4s)
+  room = result_height(Screen { width: F64(width), height: F64(height) })
+  expect tab.bounding_box(css(".result")).y >= F64(height) - room
+}
+
 test "random use breaks nothing" {
   set_time_limit(120s)
   tab = open_game()
