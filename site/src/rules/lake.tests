@@ -1,5 +1,7 @@
+import ./boat { wake_radius }
 import ./hop { to_seconds }
 import ./pilots { Pilot, fly }
+import ./run { Run }
 
 test "every lake can be crossed by steering for its wakes" {
   lake = each(Lake.heron, Lake.ferry, Lake.long)
@@ -22,5 +24,58 @@ test "the water along both shores stays still for as long as a run lasts" {
         expect water.surface_at(Vector { x: F64(x), y }, to_seconds(millis)).is_still()
       }
     }
+  }
+}
+
+// How steeply the water's height rises through a place, in degrees. This doesn't use its slope.
+fn measured_rise(water: Water, place: Vector, seconds: F64, heading: F64) -> F64 {
+  step = Vector.toward(heading) * 0.001
+  rise =
+    water.surface_at(place + step, seconds).height - water.surface_at(place - step, seconds).height
+  (rise / 0.002).atan().to_degrees()
+}
+
+test "the water's tilt is within three degrees of its true shape, at any heading" {
+  water = each(Lake.heron, Lake.ferry, Lake.long).water
+  for step in 0..20_000 {
+    // These strides scatter the spots over the lake, the length of a run and the compass.
+    place = Vector { x: F64(step * 37 % 1201) / 10.0 - 60.0, y: water.width * F64(step) / 20_000.0 }
+    (seconds, heading) = (F64(step * 53 % 450) / 10.0, F64(step * 71 % 360))
+    tilt = water.surface_at(place, seconds).tilt(heading)
+    expect tilt.nose.is_near(measured_rise(water, place, seconds, heading), 3.0)
+    expect tilt.edge.is_near(measured_rise(water, place, seconds, heading - 90.0), 3.0)
+  }
+}
+
+test "every touch of a run is judged at the stone's own speed, on the water's surface" {
+  water = each(Lake.heron, Lake.ferry, Lake.long).water
+  var run = Run(water)
+  while run.ending is none {
+    (arc, touches) = (copy run.hop.arc, run.touches.size)
+    run.tick(Pilot.hunting.push(run))
+    if run.touches.size == touches { continue }
+
+    // The speed is measured from how the stone moves. It may be a millisecond's fall past the spot.
+    (arrival, now) = (run.touches[touches].arrival, run.millis)
+    level = (arc.place_at(now + 1) - arc.place_at(now - 1)).length() / 0.002
+    rising = (arc.height_at(now + 1) - arc.height_at(now - 1)) / 0.002
+    expect arrival.motion.speed.is_near((level * level + rising * rising).sqrt(), 0.02)
+    expect 0.0 <= arrival.surface.height - arc.height_at(now) < 0.01
+  }
+}
+
+test "away from the boats and the patches, every lake is still" (
+  lake: Lake,
+  x: i8,
+  y: u8,
+  seconds: u8,
+) {
+  (water, time) = (lake.water, F64(seconds) / 5.0)
+  place = Vector { x: F64(x) / 2.0, y: water.width * F64(y) / 255.0 }
+  surface = water.surface_at(place, time)
+  if water.boats.all(boat => (place - boat.wake_middle(time)).length() >= wake_radius) {
+    expect surface.wake == 0.0
+    is_in_patch = water.patches.any(patch => (place - patch.middle).length() <= patch.radius)
+    expect is_in_patch or surface.is_still()
   }
 }

@@ -147,6 +147,21 @@ pub fn Run.tick(edit self, push: Tilt) {
 // The touch that's coming, if the stone kept its present tilt. It's none if the run is over, or
 // this hop won't end on the water.
 pub fn Run.forecast(self) -> Touch? {
+  claim (result is none) == (@ending is not none or @hop.obstacle != :water)
+  claim if result is some(touch) {
+    identical(touch.arrival.place, @hop.arc.place_at(@hop.end))
+      and identical(
+        touch.arrival.surface,
+        @water.surface_at(touch.arrival.place, to_seconds(@hop.end)),
+      )
+      and identical(
+        touch.arrival.motion.speed,
+        @hop.arc.speed_at_height(touch.arrival.surface.height),
+      )
+      and identical(touch.arrival.motion.heading, @heading())
+      and identical(touch.arrival.tilt, @stone.tilt)
+  }
+
   if @ending is not none or @hop.obstacle != :water { return none }
   Touch(@hop.arrival(@water, @stone.tilt))
 }

@@ -56,6 +56,15 @@ pub fn Touch.new(arrival: Arrival) -> Touch {
   }
 }
 
+// The spin, the chop, a wake, the place and the time have no say in whether a stone skips.
+pub proof fn nothing_else_decides(one: Touch, other: Touch) {
+  spec (a, b) = (one.arrival, other.arrival)
+  claim if identical((a.motion.speed, a.motion.heading), (b.motion.speed, b.motion.heading))
+      and identical((a.tilt, a.surface.slope), (b.tilt, b.surface.slope)) {
+    (one.outcome is :skipped(_)) == (other.outcome is :skipped(_))
+  }
+}
+
 // What a skip takes is far more than rounding in the air could give back.
 pub proof fn skip_is_never_made_up(touch: Touch, leaving: Motion, landing: Motion) {
   require touch.outcome is :skipped(sent) and identical(sent, leaving)
@@ -69,7 +78,11 @@ pub proof fn skip_is_never_made_up(touch: Touch, leaving: Motion, landing: Motio
   prove 0.99 * touch.arrival.motion.spin <= touch.arrival.motion.spin
 }
 
-pub fn Touch.is_skip(self) -> Bool { @outcome is :skipped(_) }
+pub fn Touch.is_skip(self) -> Bool {
+  claim result == (judge(@arrival.motion.speed, @arrival.angle_to_water()) == :skip)
+
+  @outcome is :skipped(_)
+}
 
 // Whether a wake sent the stone off faster than it came.
 pub fn Touch.is_lift(self) -> Bool {
