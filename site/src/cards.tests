@@ -39,6 +39,22 @@ test "a short run leaves a better record alone, even one that another tab set me
   expect tab.texts(css(".lake.heron small")) == ["90 of 250 m"]
 }
 
+test "a run that hits a boat is told so, and is saved only as far as the boat" {
+  set_time_limit(120s)
+
+  // This lean carves into the first boat, whose hull is between 45.15 and 46.85 m out.
+  tab = open_game()
+  tab.click("Throw")
+  tab.key_down("right")
+  wait(2600ms)
+  tab.key_up("right")
+  wait(9s)
+  expect tab.texts(css("h2")) == ["Clonk"] and tab.texts(css(".count"))[..2] == ["11", "45"]
+  expect tab.stored(:local, "records") == `{"bests":{"heron":{"meters":45,"skips":11}}}`
+  tab.click("Change lake")
+  expect tab.texts(css(".lake.heron small")) == ["45 of 250 m"]
+}
+
 test "a run that's given up sets no record, however it's left" {
   set_time_limit(120s)
   way = each("Give up", "reload", "close")
