@@ -177,3 +177,14 @@ test "the stone is steered with the spin that it has left" {
   run.tick(Tilt { edge: 1.0 })
   expect run.spin() < 0.8 and run.stone == expected
 }
+
+test "a skip in chop jolts the stone more than one on still water" {
+  chop = Patch { middle: Vector { y: 10.8 }, radius: 8.0, waves: :chop }
+  tipping = [still, Water { ..still, patches: [chop] }].map(water => {
+    var run = Run(water)
+    while run.touches.is_empty() { run.tick(Tilt {}) }
+    run.stone.tipping.nose
+  })
+
+  expect tipping[1] < tipping[0] - 30.0
+}

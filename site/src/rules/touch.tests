@@ -28,6 +28,17 @@ test "one wave is a ramp or a bank, depending on the heading" {
   expect ramp.tilt(180.0).nose.is_near(-10.0, 0.01)
 }
 
+test "a wave is judged from the way that the stone is going" {
+  // The ramp faces a stone that's going straight across, so it falls away from one that's
+  // returning.
+  (heading, nose, edge) = each((0.0, -2.0, 0.0), (90.0, 8.0, -10.0), (180.0, 18.0, 0.0))
+  motion = Motion { speed: 14.0, heading, climb: -10.0, spin: 1.0 }
+  arrival = Arrival { millis: 0, place: Vector {}, surface: ramp, motion, tilt: Tilt { nose: 8.0 } }
+  angle = arrival.angle_to_water()
+  expect angle.nose.is_near(nose, 0.01) and angle.edge.is_near(edge, 0.01)
+  expect Touch(arrival).is_skip() == (heading != 0.0)
+}
+
 test "a clean touch keeps more speed than a clumsy one" {
   clean = leaving(touch(Surface {}, Tilt { nose: 20.0 }))
   expect clean.speed.is_near(13.552, 0.001)
