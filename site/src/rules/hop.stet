@@ -92,15 +92,17 @@ pub fn Hop.new(arc: Arc, water: Water) -> Hop {
   }
 }
 
+spec fn Arc.is_caught_early(self, water: Water) -> Bool {
+  any millis: Int {
+    0 < millis - @start < touch_millis and @obstacle_at(millis, water) == :water
+  }
+}
+
 // The stone leaves as its touch sent it, unless that would put it back in the water before the
 // touch was over. Then only its climb differs, and it does stay out of the water for that long.
 pub spec fn Hop.follows(self, arrival: Arrival, leaving: Motion, water: Water) -> Bool {
   sent = Arc.after(arrival, leaving)
-  is_blocked = any millis: Int {
-    0 < millis - sent.start < touch_millis and sent.obstacle_at(millis, water) == :water
-  }
-
-  (identical(@arc, sent) or is_blocked)
+  (identical(@arc, sent) or sent.is_caught_early(water))
     and identical(@arc, Arc.after(arrival, Motion { ..leaving, climb: @arc.motion.climb }))
     and (@obstacle != :water or @end >= arrival.millis + touch_millis)
 }
@@ -112,6 +114,9 @@ pub fn Hop.after(arrival: Arrival, leaving: Motion, water: Water) -> Hop {
 
   var hop = Hop(Arc.after(arrival, leaving), water)
   while hop.obstacle == :water and hop.end < arrival.millis + touch_millis {
+    invariant identical(hop.arc, Arc.after(arrival, leaving))
+      or Arc.after(arrival, leaving).is_caught_early(water)
+
     climb = hop.arc.motion.climb + 0.1
     if climb > 90.0 { panic("no wave rises as fast as a stone that skips") }
     hop = Hop(Arc.after(arrival, Motion { ..leaving, climb }), water)

@@ -2,7 +2,7 @@
 import ./hop { Arc, Hop, to_seconds, touch_millis }
 import ./stone { Stone }
 import ./tilt { Tilt }
-import ./touch { Motion, Touch, energy, skip_is_never_made_up }
+import ./touch { Motion, Touch, energy, loss_outlasts_the_hop, skip_adds_no_spin }
 import ./vector { Vector }
 import ./verdict { Fault }
 import ./water { Water }
@@ -126,14 +126,14 @@ pub fn Run.tick(edit self, push: Tilt) {
     :boat => @ending = :hit_boat
     :water => {
       touch = Touch(@hop.arrival(@water, @stone.tilt))
-      if @touches.last() is some(last) and last.outcome is :skipped(left) {
-        proof skip_is_never_made_up(last, left, touch.arrival.motion)
+      proof skip_adds_no_spin(touch)
+      if @touches.last() is some(last) {
+        proof loss_outlasts_the_hop(last, touch.arrival.motion)
       }
 
       match touch.outcome {
         :sank(fault) => @ending = :sank(fault)
         :skipped(leaving) => {
-          proof skip_is_never_made_up(touch, leaving, leaving)
           @hop = Hop.after(touch.arrival, leaving, @water)
           @stone.jolt(leaving.spin, touch.arrival.surface.chop)
         }

@@ -65,17 +65,20 @@ pub proof fn nothing_else_decides(one: Touch, other: Touch) {
   }
 }
 
-// What a skip takes is far more than rounding in the air could give back.
-pub proof fn skip_is_never_made_up(touch: Touch, leaving: Motion, landing: Motion) {
-  require touch.outcome is :skipped(sent) and identical(sent, leaving)
-  claim leaving.spin <= touch.arrival.motion.spin
-  claim if touch.arrival.surface.is_still()
+pub proof fn skip_adds_no_spin(touch: Touch) {
+  claim if touch.outcome is :skipped(leaving) { leaving.spin <= touch.arrival.motion.spin }
+
+  prove 0.99 * touch.arrival.motion.spin <= touch.arrival.motion.spin
+}
+
+// What still water takes is far more than rounding in the air could give back.
+pub proof fn loss_outlasts_the_hop(touch: Touch, landing: Motion) {
+  claim if touch.outcome is :skipped(leaving)
+      and touch.arrival.surface.is_still()
       and landing.speed <= leaving.speed + 1e-6
       and landing.spin == leaving.spin {
     energy(landing) < energy(touch.arrival.motion)
   }
-
-  prove 0.99 * touch.arrival.motion.spin <= touch.arrival.motion.spin
 }
 
 pub fn Touch.is_skip(self) -> Bool {
