@@ -35,30 +35,62 @@ distance and most skips on each lake. A run that you give up sets no record.
 
 ## The rules that it keeps
 
+The proofs take the stone's arc, the shape of the waves and the boats' hulls as the code gives them.
+Those formulas are only tested.
+
 **A skip or a sinking is decided by the stone's speed and its angle to the water at that exact spot.**
 - Proved: a touch is a skip just when the nose is between 0° and 45° to the water, the edge is within
   40°, and the stone is fast enough for that angle. At such an angle 8 m/s is always enough, under
-  4 m/s never is, and more speed never sinks a stone. Each touch is judged by the water at the stone's
-  own place, in that millisecond.
-- Only tested: the stone's arc, the shape of the waves, and turning their slope into an angle.
+  4 m/s never is, and more speed never sinks a stone. Nothing else has a say, not even spin or chop.
+- Proved: each touch is judged in the first millisecond that the stone is down in the water, by the
+  water at its own place. No millisecond of a hop is left out.
+- Only tested: turning the water's slope into an angle, and that the speed that's judged is the speed
+  at which the stone is moving.
+- "Exact" has two limits. Time goes in whole milliseconds, in which the stone moves up to 2 cm. And
+  the slope leaves out how a wave fades toward its ends, which is worth under 3° wherever it was
+  tested on the three lakes.
 
 **Each touch counts once.**
-- Proved: a touch is recorded when a hop ends on the water, and at no other time. Earlier touches
-  never change, no two are less than 60 ms apart, and a run that's over stays as it is.
-- Only tested: finding where a hop ends, that the touches agree with counting the times that the stone comes down through the
-  surface, and that the frame rate makes no difference to a steadily held push.
+- Proved: one touch is recorded each time that the stone comes down on the water, and none at any
+  other time. Earlier touches never change, each scores one skip unless it sank the stone, and a run
+  that's over stays as it is.
+- Checked at every skip: no two touches are less than 60 ms apart. The stone's climb is raised until
+  that holds, and the code panics if straight up wouldn't do. It's proved that no run gets past this
+  check with closer touches, that only the climb changes, and only for a stone that a wave would
+  catch. That a few degrees are always enough is only tested.
+- Only tested: that the frame rate makes no difference to a steadily held push.
 
 **Still water never gives the stone more energy than it arrived with.**
 - Proved: on still water the energy of its speed and spin never rises. Anywhere but in a wake it
-  leaves slower than it came, and no touch adds spin. It leaves from the place and height at which it
-  arrived.
-- Only tested: that it gains nothing in the air either, however it's steered, and that the water
-  counts as still away from the boats and the patches.
+  leaves slower than it came. It leaves from the place and height at which it arrived.
+- Proved: steering can't change its arc, spin never comes back at a touch or between two, and after a
+  skip on still water it meets still water again with less energy.
+- Only tested: that it gains nothing in mid-air or on the way down to a wave, and that the water counts
+  as still away from the boats and the patches.
 
-It's also proved that a record is the better of the old one and the new run, and leaves the other
-lakes' alone. Everything on the screen is only tested: the controls, the figures, the map, the marker,
-and that the last view holds every ring. A simulated player crosses each lake, and crosses the first
-through the page's own keys. The tests run the sound, but don't listen to it.
+**A run's ending is what the stone met.**
+- Proved: a run ends when the stone sinks, hits a boat or comes down on a shore, and at no other time.
+  The ending says which, and only a stone on the far shore is credited with the whole lake.
+- Only tested: the meters of a shorter run, the count of lifts, and the words on the card.
+
+**The run ends with a view of all its rings.**
+- Proved: every frame calls the code that draws a touch's rings, for every touch.
+- Only tested: that this code puts them on the canvas, which is read back for all 29 touches of one
+  run, that the camera comes to hold them all, and that the card doesn't cover them, in seven windows
+  down to 320 pixels wide or high.
+
+**Records are kept for runs that end.**
+- Proved: adding a run that has ended leaves the better of it and the old record, and leaves the other
+  lakes' alone. Adding one that hasn't ended changes nothing. Only the end of a run and the sound
+  button can write to Stet's storage.
+- Only tested: that the page adds the run that was played, under its own lake, and saves nothing when
+  it's given up, reloaded or closed.
+
+It's also proved that the coming touch is forecast at the place, and with the water and speed, that it
+will have, and counts as a sinking just when its present tilt would sink it. What reaches the screen
+is only tested: the controls, the figures, the map and the marker. A simulated player crosses each
+lake, and crosses the first through the page's own keys. The tests run the sound, but don't listen to
+it.
 
 ## The code
 

@@ -11,7 +11,7 @@ import ./stage { Stage }
 
 const config = site.Config { wasm: ["site/src/picture/shading"] }
 
-// Whatever handlers are added, nothing else can write to what the browser keeps.
+// Whatever handlers are added, only these two can write to the storage that holds the records.
 claim never uses Storage.set except [game.finish, sound.toggle]
 
 view Page() {
