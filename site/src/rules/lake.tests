@@ -1,7 +1,9 @@
 import ./boat { wake_radius }
 import ./hop { to_seconds }
-import ./pilots { Pilot, fly }
+import ./pilots { Pilot, fly, push_toward }
 import ./run { Run }
+import ./tilt { Tilt }
+import ./verdict { judge }
 
 test "every lake can be crossed by steering for its wakes" {
   lake = each(Lake.heron, Lake.ferry, Lake.long)
@@ -33,6 +35,30 @@ fn measured_rise(water: Water, place: Vector, seconds: F64, heading: F64) -> F64
   rise =
     water.surface_at(place + step, seconds).height - water.surface_at(place - step, seconds).height
   (rise / 0.002).atan().to_degrees()
+}
+
+// Holds a tilt for a whole run, and judges each touch again by the water's heights alone.
+fn expect_judged_by_true_shape(water: Water, wanted: Tilt) {
+  var run = Run(water)
+  while run.ending is none { run.tick(push_toward(run, wanted)) }
+  for touch in run.touches {
+    arrival = touch.arrival
+    (seconds, heading) = (to_seconds(arrival.millis), arrival.motion.heading)
+    water_tilt = Tilt {
+      nose: measured_rise(water, arrival.place, seconds, heading),
+      edge: measured_rise(water, arrival.place, seconds, heading - 90.0),
+    }
+
+    expect touch.is_skip() == (judge(arrival.motion.speed, arrival.tilt - water_tilt) == :skip)
+  }
+}
+
+test "a stone isn't sunk by an angle that the water doesn't have" {
+  expect_judged_by_true_shape(Lake.ferry.water, Tilt { nose: 34.0, edge: 2.0 })
+}
+
+test "a stone isn't saved by an angle that the water doesn't have" {
+  expect_judged_by_true_shape(Lake.long.water, Tilt { nose: 2.0, edge: 8.0 })
 }
 
 test "the water's tilt is within three degrees of its true shape, at any heading" {
