@@ -61,15 +61,15 @@ test "a stone isn't saved by an angle that the water doesn't have" {
   expect_judged_by_true_shape(Lake.long.water, Tilt { nose: 2.0, edge: 8.0 })
 }
 
-test "the water's tilt is within three degrees of its true shape, at any heading" {
+test "the water's tilt is that of its true shape, at any heading" {
   water = each(Lake.heron, Lake.ferry, Lake.long).water
   for step in 0..20_000 {
     // These strides scatter the spots over the lake, the length of a run and the compass.
     place = Vector { x: F64(step * 37 % 1201) / 10.0 - 60.0, y: water.width * F64(step) / 20_000.0 }
     (seconds, heading) = (F64(step * 53 % 450) / 10.0, F64(step * 71 % 360))
     tilt = water.surface_at(place, seconds).tilt(heading)
-    expect tilt.nose.is_near(measured_rise(water, place, seconds, heading), 3.0)
-    expect tilt.edge.is_near(measured_rise(water, place, seconds, heading - 90.0), 3.0)
+    expect tilt.nose.is_near(measured_rise(water, place, seconds, heading), 0.01)
+    expect tilt.edge.is_near(measured_rise(water, place, seconds, heading - 90.0), 0.01)
   }
 }
 

@@ -1,3 +1,5 @@
+import ./patch { Waves }
+
 const eastbound = Boat { start: Vector { y: 50.0 }, bow: Vector { x: 1.0 } }
 const choppy = Patch { middle: Vector { y: 100.0 }, radius: 10.0, waves: :chop }
 
@@ -31,17 +33,41 @@ test "no wake reaches outside its circle" (x: i8, y: i8) {
   expect is_inside or eastbound.wake_at(place, 2.0).is_still()
 }
 
-// The slope leaves out how a wave fades toward its ends, which is worth under three degrees.
+fn expect_slope_of_heights(lake: Water, place: Vector, seconds: F64) {
+  rises = [Vector { x: 0.001 }, Vector { y: 0.001 }].map(step => {
+    lake.surface_at(place + step, seconds).height - lake.surface_at(place - step, seconds).height
+  })
+
+  measured = Vector { x: rises[0], y: rises[1] } / 0.002
+  expect (measured - lake.surface_at(place, seconds).slope).length() < 0.0001
+}
+
 test "the slope that the stone feels is the slope of the heights that are drawn" {
   x = F64(each(-18..8)) * 2.0
   for step in 300..1500 {
-    y = F64(step) / 10.0
-    rise = Vector {
-      x: at(x + 0.001, y).height - at(x - 0.001, y).height,
-      y: at(x, y + 0.001).height - at(x, y - 0.001).height,
-    }
+    expect_slope_of_heights(water, Vector { x, y: F64(step) / 10.0 }, 0.0)
+  }
+}
 
-    expect (rise / 0.002 - at(x, y).slope).length() < 0.05
+type Radius = Int where 5 <= it <= 30
+
+test "the slope is the slope of the heights, however wakes and patches lie across each other" (
+  bow: i16,
+  swell: i16,
+  radius: Radius,
+  heading: i16,
+  millis: u16,
+) {
+  seconds = F64(millis) / 1000.0
+  boat = Boat { start: Vector {}, bow: Vector.toward(F64(bow)) }
+  middle = boat.wake_middle(seconds)
+  patches = [Waves.chop, Waves.swell(Vector.toward(F64(swell)))].map(waves => {
+    Patch { middle, radius: F64(radius), waves }
+  })
+
+  for step in -100..100 {
+    place = middle + Vector.toward(F64(heading)) * (0.3 * F64(step))
+    expect_slope_of_heights(Water { ..water, boats: [boat], patches }, place, seconds)
   }
 }
 
