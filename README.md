@@ -44,11 +44,9 @@ Those formulas are only tested.
   4 m/s never is, and more speed never sinks a stone. Nothing else has a say, not even spin or chop.
 - Proved: each touch is judged in the first millisecond that the stone is down in the water, by the
   water at its own place. No millisecond of a hop is left out.
-- Only tested: turning the water's slope into an angle, and that the speed that's judged is the speed
-  at which the stone is moving.
-- "Exact" has two limits. Time goes in whole milliseconds, in which the stone moves up to 2 cm. And
-  the slope leaves out how a wave fades toward its ends, which is worth under 3° wherever it was
-  tested on the three lakes.
+- Only tested: that the angle that's judged is the water's true one, to a hundredth of a degree, and
+  that the speed that's judged is the speed at which the stone is moving.
+- "Exact" has a limit: time goes in whole milliseconds, in which the stone moves up to 2 cm.
 
 **Each touch counts once.**
 - Proved: one touch is recorded each time that the stone comes down on the water, and none at any
@@ -75,7 +73,7 @@ Those formulas are only tested.
 
 **The run ends with a view of all its rings.**
 - Proved: every frame calls the code that draws a touch's rings, for every touch.
-- Only tested: that this code puts them on the canvas, which is read back for all 29 touches of one
+- Only tested: that this code puts them on the canvas, which is read back for all 26 touches of one
   run, that the camera comes to hold them all, and that the card doesn't cover them, in seven windows
   down to 320 pixels wide or high.
 

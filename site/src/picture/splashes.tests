@@ -49,7 +49,7 @@ test "the last view has a ring round every touch of a long run" with test_tabs {
   twin.advance(0.4, Tilt {})
   screen = Screen { width: 2560.0, height: 1440.0 }
   camera = Camera(pose_for(twin, screen, false), screen)
-  expect twin.run.touches.size == 29 and twin.run.lifts() == 1
+  expect twin.run.touches.size == 26 and twin.run.lifts() == 1
   for touch in twin.run.touches {
     share = ring_shares(twin.age_of(touch)).first_where(it => 0.45 < it <= 0.7) else panic("one is")
 

@@ -1,6 +1,5 @@
 // A boat, and the V of waves that it leaves.
 import math { tau }
-import ./easing { ease }
 import ./surface { Surface }
 import ./vector { Vector }
 
@@ -44,10 +43,11 @@ pub fn Boat.wake_at(self, place: Vector, seconds: F64) -> Surface {
   behind = -offset.dot(@bow)
   if behind <= 0.0 or behind >= wake_length { return Surface {} }
 
-  strength = ease(behind / 7.0) * ease((wake_length - behind) / 12.0)
   sideways = @bow.turned_right() * spread_cosine
   forward = @bow * spread_sine
-  (arm(offset, forward + sideways) + arm(offset, forward - sideways)) * strength
+  (arm(offset, forward + sideways) + arm(offset, forward - sideways))
+    .faded(behind / 7.0, -@bow / 7.0)
+    .faded((wake_length - behind) / 12.0, @bow / 12.0)
 }
 
 // `outward` is the way that this arm's crests travel.

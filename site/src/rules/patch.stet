@@ -1,6 +1,5 @@
 // A round patch of water that the wind has stirred up.
 import math { tau }
-import ./easing { ease }
 import ./surface { Surface }
 import ./vector { Vector }
 
@@ -14,11 +13,13 @@ pub fn Patch.surface_at(self, place: Vector, seconds: F64) -> Surface {
   inside = 1.0 - offset.dot(offset) / (@radius * @radius)
   if inside <= 0.0 { return Surface {} }
 
-  match @waves {
-    :chop => chop(offset, seconds) * ease(inside * 3.0)
-    :swell(direction) =>
-      wave(offset.dot(direction) - seconds, direction, 5.5, 0.15) * ease(inside * 1.5)
+  (waves, sharpness) = match @waves {
+    :chop => (chop(offset, seconds), 3.0)
+    :swell(direction) => (wave(offset.dot(direction) - seconds, direction, 5.5, 0.15), 1.5)
   }
+
+  inward = offset * (-2.0 / (@radius * @radius))
+  waves.faded(inside * sharpness, inward * sharpness)
 }
 
 // Three short waves that cross each other make a jumble.

@@ -1,3 +1,4 @@
+import ./easing { ease, ease_rate }
 import ./tilt { Tilt }
 import ./vector { Vector }
 
@@ -15,6 +16,14 @@ pub data Surface {
 pub Surface is vector
 
 pub fn Surface.is_still(self) -> Bool { self == Surface {} }
+
+// These waves as they die away, from full strength where `share` is 1 to nothing where it's 0.
+// `growth` is how much `share` rises for each meter. A wave that dies away slopes as it does so.
+pub fn Surface.faded(self, share: F64, growth: Vector) -> Surface {
+  var faded = self * ease(share)
+  faded.slope += growth * (@height * ease_rate(share))
+  faded
+}
 
 // The tilt of a stone that lay flat on this water. A ramp has its nose up, and a bank has an edge
 // down.
