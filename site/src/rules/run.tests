@@ -51,6 +51,21 @@ test "a stone that hits a boat stops there, and hasn't crossed" {
   expect run.ending == :hit_boat and run.touches.is_empty() and run.meters() == 9
 }
 
+test "a stone that passes wide of a boat's bow flies on" {
+  // At 11,311 ms it's level with the point of the second boat's bow, and 85 cm to one side.
+  var run = Run(Lake.heron.water)
+  for _ in 0..11_311 { run.tick(push_toward(run, Tilt { nose: 16.0, edge: 7.0 })) }
+  boat = run.water.boats[1]
+  offset = run.place() - (boat.place(11.311) + boat.bow * 2.3)
+  expect offset.length().is_near(0.85, 0.02) and run.ending is none
+}
+
+test "a stone doesn't fly through a boat's cabin" {
+  // The throw is between 0.95 and 1.12 m up as it crosses this boat, whose roof is at 1.12 m.
+  boat = Boat { start: Vector { x: -0.5, y: 5.9 }, bow: Vector { x: 1.0 } }
+  expect finished(Water { ..still, boats: [boat] }).ending == :hit_boat
+}
+
 test "a stone that comes back to its own shore has gone no distance" {
   // Thrown homeward from 12 m out, it skips once, 1.2 m from the beach.
   homeward = Arc {
