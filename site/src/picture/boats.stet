@@ -1,25 +1,15 @@
 // The launches that make the wakes. Each carries a gold lamp, so that it can be found from far off.
 import browser
-import ../rules/boat { hull_length, hull_width }
+import ../rules/boat { Band, hull_length }
 import ../rules/vector { Vector }
 import ../rules/water { Water }
 import ./camera { Camera }
 import ./palette { Color, Palette, gold }
 import ./pen { Pen, fill_circle, fill_shape, glow, trace_line }
 
-// An outline from above, with the bow toward y, in shares of half the boat's width and length.
-const hull = [
-  (0.0, 1.0), (0.65, 0.6), (1.0, 0.0), (0.85, -1.0), (-0.85, -1.0), (-1.0, 0.0), (-0.65, 0.6),
-]
-
-const cabin = [(0.5, 0.3), (0.65, -0.35), (-0.65, -0.35), (-0.5, 0.3)]
-
 const hull_paints = [Color(0xc8452f), Color(0x2f7f8c), Color(0xd9a032)]
 const white_paint = Color(0xf3ead8)
 const lamp_height = 2.7
-
-// One band of a hull or a cabin. It's `taper` times as large at the bottom as at the top.
-data Band { outline: [(F64, F64)], bottom: F64, top: F64, taper: F64, paint: Color }
 
 pub fn draw_boats(pen: Pen, camera: Camera, palette: Palette, water: Water, seconds: F64) {
   furthest_first = List
@@ -30,29 +20,32 @@ pub fn draw_boats(pen: Pen, camera: Camera, palette: Palette, water: Water, seco
     place = boat.place(seconds)
     foot = camera.project(place) else continue
     glow(pen, foot, hull_length * 0.8 * foot.scale, palette.depths, 1.0, squash: 0.16)
-    for band in bands(hull_paints[index % hull_paints.size], palette) {
-      draw_band(pen, camera, palette, place, boat.bow, band)
+    for band in Band.all {
+      draw_band(pen, camera, palette, place, boat.bow, band, paint_of(band, index, palette))
     }
 
     draw_lamp(pen, camera, palette, place)
   }
 }
 
-fn bands(paint: Color, palette: Palette) -> List<Band> {
-  [
-    Band { outline: hull, bottom: 0.0, top: 0.45, taper: 0.82, paint },
-    Band { outline: hull, bottom: 0.45, top: 0.58, taper: 1.0, paint: white_paint },
-    Band { outline: cabin, bottom: 0.58, top: 0.72, taper: 1.0, paint: white_paint },
-    Band { outline: cabin, bottom: 0.72, top: 1.02, taper: 1.0, paint: palette.depths },
-    Band { outline: cabin, bottom: 1.02, top: 1.12, taper: 1.1, paint: white_paint },
-  ]
+fn paint_of(band: Band, boat_index: Int, palette: Palette) -> Color {
+  match band {
+    :side => hull_paints[boat_index % hull_paints.size]
+    :windows => palette.depths
+    :rail | :sill | :roof => white_paint
+  }
 }
 
-fn draw_band(pen: Pen, camera: Camera, palette: Palette, place: Vector, bow: Vector, band: Band) {
-  spokes = band.outline.map(((across, along)) => {
-    bow.turned_right() * (across * hull_width / 2.0) + bow * (along * hull_length / 2.0)
-  })
-
+fn draw_band(
+  pen: Pen,
+  camera: Camera,
+  palette: Palette,
+  place: Vector,
+  bow: Vector,
+  band: Band,
+  paint: Color,
+) {
+  spokes = band.spokes(bow)
   for corner, from in spokes {
     to = spokes[(corner + 1) % spokes.size]
     outward = -(to - from).turned_right() / (to - from).length()
@@ -65,11 +58,11 @@ fn draw_band(pen: Pen, camera: Camera, palette: Palette, place: Vector, bow: Vec
       camera.project(place + from, height: band.top),
     ]
     dimness = 0.34 - 0.16 * outward.dot(Vector.toward(palette.light_heading + 60.0))
-    fill_shape(pen, side, band.paint.mix(palette.hills, dimness).css())
+    fill_shape(pen, side, paint.mix(palette.hills, dimness).css())
   }
 
   deck = spokes.map(spoke => camera.project(place + spoke, height: band.top))
-  fill_shape(pen, deck, band.paint.mix(palette.low_sky, 0.3).css())
+  fill_shape(pen, deck, paint.mix(palette.low_sky, 0.3).css())
 }
 
 fn draw_lamp(pen: Pen, camera: Camera, palette: Palette, place: Vector) {
@@ -77,7 +70,7 @@ fn draw_lamp(pen: Pen, camera: Camera, palette: Palette, place: Vector) {
   pen.stroke_style = palette.trees.css()
   pen.line_width = max(0.05 * lamp.scale, 0.6)
   pen.begin_path()
-  trace_line(pen, [camera.project(place, height: 1.12), lamp])
+  trace_line(pen, [camera.project(place, height: Band.roof.top), lamp])
   pen.stroke()
   glow(pen, lamp, max(0.8 * lamp.scale, 11.0), gold, 0.8)
   fill_circle(pen, lamp, max(0.11 * lamp.scale, 1.8), gold.mix(palette.light, 0.5).css())

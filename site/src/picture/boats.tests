@@ -1,5 +1,4 @@
 import ../rules/boat { Boat }
-import ./palette { palette_of }
 
 type Percent = Int where 1 <= it <= 99
 
@@ -11,11 +10,8 @@ test "the stone hits a boat just inside each wall that's drawn, and not just out
 ) {
   boat = Boat { start: Vector { x: 3.0, y: 40.0 }, bow: Vector.toward(F64(heading)) }
   (place, time, rise) = (boat.place(F64(seconds)), F64(seconds), F64(up) / 100.0)
-  for band in bands(white_paint, palette_of(:heron)) {
-    spokes = band.outline.map(((x, y)) => {
-      boat.bow.turned_right() * (x * hull_width / 2.0) + boat.bow * (y * hull_length / 2.0)
-    })
-
+  for band in Band.all {
+    spokes = band.spokes(boat.bow)
     height = band.bottom + (band.top - band.bottom) * rise
     for corner, from in spokes {
       to = spokes[(corner + 1) % spokes.size]

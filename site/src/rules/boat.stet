@@ -4,9 +4,33 @@ import ./surface { Surface }
 import ./vector { Vector }
 
 pub const hull_length = 4.6
-pub const hull_width = 1.7
-const deck_height = 0.9
+const hull_width = 1.7
 const boat_speed = 1.3
+
+// Outlines from above, with the bow toward y, in shares of half the boat's width and length. Each
+// goes clockwise, and has no dents.
+const hull: List<(F64, F64)> = [
+  (0.0, 1.0), (0.65, 0.6), (1.0, 0.0), (0.85, -1.0), (-0.85, -1.0), (-1.0, 0.0), (-0.65, 0.6),
+]
+
+const cabin: List<(F64, F64)> = [(0.5, 0.3), (0.65, -0.35), (-0.65, -0.35), (-0.5, 0.3)]
+
+// A boat is a stack of bands, which the picture draws and the stone can hit. Each is `taper` times
+// as large at the bottom as at the top.
+pub table Band | outline: List<(F64, F64)> | bottom: F64 | top: F64 | taper: F64 {
+  side         | hull                      | 0.0         | 0.45     | 0.82
+  rail         | hull                      | 0.45        | 0.58     | 1.0
+  sill         | cabin                     | 0.58        | 0.72     | 1.0
+  windows      | cabin                     | 0.72        | 1.02     | 1.0
+  roof         | cabin                     | 1.02        | 1.12     | 1.1
+}
+
+// From the middle of a boat to each corner of this band's top.
+pub fn Band.spokes(self, bow: Vector) -> List<Vector> {
+  @outline.map(((across, along)) => {
+    bow.turned_right() * (across * hull_width / 2.0) + bow * (along * hull_length / 2.0)
+  })
+}
 
 pub const wake_length = 36.0
 const wavelength = 4.4
@@ -26,9 +50,19 @@ pub fn Boat.place(self, seconds: F64) -> Vector { @start + @bow * (boat_speed * 
 
 pub fn Boat.is_hit(self, place: Vector, height: F64, seconds: F64) -> Bool {
   offset = place - @place(seconds)
-  height < deck_height
-    and offset.dot(@bow).abs() < hull_length / 2.0
-    and offset.dot(@bow.turned_right()).abs() < hull_width / 2.0
+  if offset.length() > hull_length { return false }
+
+  // In a trough, the lowest band goes on down.
+  band = Band.all.first_where(it => height < it.top) else return false
+  rise = max((height - band.bottom) / (band.top - band.bottom), 0.0)
+  spot = offset / (band.taper + (1.0 - band.taper) * rise)
+  spokes = band.spokes(@bow)
+  for corner, from in spokes {
+    to = spokes[(corner + 1) % spokes.size]
+    if (spot - from).dot((to - from).turned_right()) <= 0.0 { return false }
+  }
+
+  true
 }
 
 // The middle of a circle of `wake_radius` that holds the whole wake.

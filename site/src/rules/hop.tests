@@ -47,10 +47,10 @@ test "a hop clears a boat at its top, and hits one near its end" {
 }
 
 test "a hop can end in its first milliseconds" {
-  // The stone leaves 20 cm from the boat's side, and covers 8.66 mm each millisecond.
+  // The stone covers 8.66 mm each millisecond, and meets the boat's sloping side after 29.6 cm.
   boat = Boat { start: Vector { x: -2.6, y: 11.05 }, bow: Vector { x: 1.0 } }
   hop = Hop(lob(10.0), Water { ..still, boats: [boat] })
-  expect hop.obstacle == :boat and hop.end == 2024
+  expect hop.obstacle == :boat and hop.end == 2035
 }
 
 test "a stone that skips low in front of a wave rides up it, by only a few degrees" {

@@ -72,14 +72,16 @@ test "the slope is the slope of the heights, however wakes and patches lie acros
 }
 
 test "a boat is hit only where its hull is" {
-  expect eastbound.is_hit(Vector { x: 2.0, y: 50.5 }, 0.3, 0.0)
-  expect not eastbound.is_hit(Vector { x: 2.0, y: 50.5 }, 1.2, 0.0)
+  expect eastbound.is_hit(Vector { x: 1.0, y: 50.5 }, 0.3, 0.0)
+  expect eastbound.is_hit(Vector { x: 2.0, y: 50.0 }, 0.3, 0.0)
+  expect eastbound.is_hit(Vector { x: 1.0, y: 50.0 }, -0.1, 0.0)
+  expect not eastbound.is_hit(Vector { x: 1.0, y: 50.5 }, 0.6, 0.0)
   expect not eastbound.is_hit(Vector { x: 0.5, y: 52.0 }, 0.3, 0.0)
-  for (x, y) in [(2.4, 50.0), (-2.4, 50.0), (0.0, 50.9), (0.0, 49.1)] {
+  for (x, y) in [(2.4, 50.0), (-2.4, 50.0), (0.0, 50.9), (0.0, 49.1), (2.0, 50.5)] {
     expect not eastbound.is_hit(Vector { x, y }, 0.3, 0.0)
   }
 
-  expect not eastbound.is_hit(Vector { x: 2.0, y: 50.5 }, 0.3, 10.0)
+  expect not eastbound.is_hit(Vector { x: 1.0, y: 50.5 }, 0.3, 10.0)
 }
 
 test "the water along a line is the same there as the whole" (y: u8, heading: u8) {
