@@ -141,7 +141,7 @@ test "there's one touch for each time that the stone comes down" (leans: List<(L
 
 // Watches a run from outside. In the very millisecond that the stone is first in the water or in a
 // boat, it has to touch or stop, and it may do neither at any other time.
-fn expect_judged_on_the_spot(water: Water, wanted: Tilt) {
+fn expect_judged_on_the_spot(water: Water, wanted: Tilt) -> Run {
   var run = Run(water)
   while run.ending is none {
     (arc, touches) = (copy run.hop.arc, run.touches.size)
@@ -152,23 +152,29 @@ fn expect_judged_on_the_spot(water: Water, wanted: Tilt) {
     is_down = height <= water.surface_at(place, seconds).height
     expect (is_in_boat or is_down) == (run.touches.size > touches or run.ending is not none)
   }
+
+  run
 }
 
 test "a low skip in front of a wave isn't judged past the spot where it meets the water" {
-  // The stone used to be under the water from 2920 ms until it was judged at 2933.
-  expect_judged_on_the_spot(Lake.heron.water, Tilt { nose: 5.0, edge: -11.0 })
+  water = Lake.heron.water
+  run = expect_judged_on_the_spot(water, Tilt { nose: 5.0, edge: -11.0 })
+  expect run.touches.any(touch => {
+    touch.outcome is :skipped(leaving)
+      and Hop(Arc.after(touch.arrival, leaving), water).end < touch.arrival.millis + touch_millis
+  })
 }
 
 test "a stone that skips just short of a boat hits it at once" {
-  // The stone used to be inside the hull from 8011 ms until it hit at 8030.
-  expect_judged_on_the_spot(Lake.long.water, Tilt { nose: 8.0, edge: 10.0 })
+  run = expect_judged_on_the_spot(Lake.ferry.water, Tilt { nose: 7.0, edge: -13.0 })
+  expect run.ending == :hit_boat and run.millis < run.hop.arc.start + touch_millis
 }
 
 test "low skips are judged on the spot, on every lake" {
   water = each(Lake.heron, Lake.ferry, Lake.long).water
   nose = each(4.0, 6.0, 8.0)
   for edge in -20..=20 {
-    expect_judged_on_the_spot(water, Tilt { nose, edge: F64(edge) })
+    _ = expect_judged_on_the_spot(water, Tilt { nose, edge: F64(edge) })
   }
 }
 
