@@ -1,4 +1,4 @@
-import test_tabs { BrowserTab, css }
+import test_tabs { BrowserTab, css, wait }
 import ./playing { open_game }
 
 with test_tabs
@@ -21,4 +21,43 @@ test "the map doesn't cover the spin gauge on a small tablet" {
 
 test "the first card doesn't cover the title on a small phone that's held sideways" {
   expect_apart(open_game(width: 568, height: 320), [".title", ".welcome"])
+}
+
+// These are common sizes, and those on each side of the style sheets' limits.
+const widths = [320, 360, 420, 421, 480, 568, 640, 641, 712, 760, 761, 1024, 1920]
+const heights = [320, 360, 420, 421, 480, 520, 521, 640, 800, 1138]
+
+fn expect_apart_in_any_window(tab: BrowserTab, parts: [Literal]) {
+  for width in widths {
+    for height in heights {
+      if max(width, height) < 480 { continue }
+      tab.resize(width, height)
+      expect_apart(tab, parts)
+      for part in parts {
+        box = tab.bounding_box(css(part))
+        expect 0.0 <= box.x <= F64(width) - box.width and 0.0 <= box.y <= F64(height) - box.height
+      }
+    }
+  }
+}
+
+test "the parts of the first screen fit any window, and none covers another" {
+  set_time_limit(3m)
+  expect_apart_in_any_window(open_game(), [".title", ".welcome", ".toolbar"])
+}
+
+test "the instruments fit any window, and none covers another" {
+  set_time_limit(3m)
+  tab = open_game()
+  tab.click("Throw")
+  expect_apart_in_any_window(tab, [".score", ".toolbar", ".chart", ".instruments"])
+}
+
+test "the result fits any window, and leaves the sound button clear" {
+  set_time_limit(3m)
+  tab = open_game()
+  tab.click("Throw")
+  tab.key_down("down")
+  wait(4s)
+  expect_apart_in_any_window(tab, [".toolbar", ".result"])
 }
