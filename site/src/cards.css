@@ -79,6 +79,14 @@ dd { margin: 0 }
   .how, .result p { font-size: 0.82rem }
 }
 
+/* Here the stacked card leaves just a strip for the title. */
+@media (max-width: 640px) and (max-height: 420px), (max-width: 420px) and (max-height: 540px) {
+  .title { inset: 1rem 4rem auto }
+  .title p { display: none }
+  .welcome { row-gap: 0.4rem }
+  .lake { min-height: 3.2rem }
+}
+
 @media (prefers-reduced-motion: reduce) {
   .result { animation: none }
 }

@@ -20,6 +20,7 @@
 .record { stroke: #9ff5d8; stroke-width: 1.2; stroke-dasharray: 4 4 }
 .stone { fill: white }
 
-@media (max-width: 640px) {
+/* Where there's no room beside the instruments, the map goes above them. */
+@media (max-width: 640px), (max-width: 760px) and (min-height: 521px) {
   .chart { right: 0.6rem; bottom: 7.6rem; height: 25vh }
 }

@@ -25,7 +25,7 @@ test "the first card doesn't cover the title on a small phone that's held sidewa
 
 // These are common sizes, and those on each side of the style sheets' limits.
 const widths = [320, 360, 420, 421, 480, 568, 640, 641, 712, 760, 761, 1024, 1920]
-const heights = [320, 360, 420, 421, 480, 520, 521, 640, 800, 1138]
+const heights = [320, 360, 420, 421, 480, 520, 521, 540, 541, 640, 800, 1138]
 
 fn expect_apart_in_any_window(tab: BrowserTab, parts: [Literal]) {
   for width in widths {
