@@ -34,6 +34,23 @@ test "the last view holds every ring of a run that dives, or curls round" {
   expect_every_ring_in_view(run)
 }
 
+// A ring that's much flatter than this can't be told from a line.
+fn expect_rings_open(camera: Camera, run: Run) {
+  for touch in run.touches {
+    (ahead, right) = (camera.ahead, camera.ahead.turned_right())
+    rim = [-ahead, ahead, -right, right].map(spoke => {
+      camera.project(touch.arrival.place + spoke * reach_of(touch)) else panic("it's behind")
+    })
+
+    expect rim[0].y - rim[1].y >= 0.2 * (rim[3].x - rim[2].x)
+  }
+}
+
+test "the rings are still rings on a small phone that's held sideways" {
+  (run, screen) = (fly(Lake.heron.water, :idle), Screen { width: 568.0, height: 320.0 })
+  expect_rings_open(Camera(overview(run, screen), screen), run)
+}
+
 type Pixels = Int where 200 <= it <= 4000
 type Nose = Int where 0 <= it <= 45
 type Edge = Int where -40 <= it <= 40
