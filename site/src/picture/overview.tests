@@ -11,8 +11,13 @@ fn expect_rings_seen_from(pose: Pose, run: Run, screen: Screen) {
       rim = touch.arrival.place + Vector.toward(F64(degrees)) * reach_of(touch)
       at = camera.project(rim, height: touch.arrival.surface.height) else panic("it's behind")
       expect 0.0 < at.x < screen.width and 0.0 < at.y < screen.height - result_height(screen)
+
+      // The sound button has the top right corner.
+      if screen.height >= 320.0 { expect at.x < screen.width - 54.4 or at.y > 54.4 }
     }
   }
+
+  expect_rings_open(camera, run)
 }
 
 fn expect_every_ring_in_view(run: Run) {
@@ -43,6 +48,19 @@ fn expect_rings_open(camera: Camera, run: Run) {
     })
 
     expect rim[0].y - rim[1].y >= 0.2 * (rim[3].x - rim[2].x)
+  }
+}
+
+test "the last view holds every ring of a run that turns, in each of the smaller windows" {
+  (width, height) = each((320.0, 480.0), (360.0, 640.0), (568.0, 320.0), (640.0, 360.0))
+  screen = Screen { width, height }
+  for edge in -24..=24 by 3 {
+    var run = Run(Lake.heron.water)
+    while run.ending is none {
+      run.tick(push_toward(run, Tilt { nose: 24.0, edge: F64(edge) }))
+    }
+
+    expect_rings_seen_from(overview(run, screen), run, screen)
   }
 }
 
