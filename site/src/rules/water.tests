@@ -34,11 +34,11 @@ test "no wake reaches outside its circle" (x: i8, y: i8) {
 }
 
 fn expect_slope_of_heights(lake: Water, place: Vector, seconds: F64) {
-  rises = [Vector { x: 0.001 }, Vector { y: 0.001 }].map(step => {
+  rises = [Vector { x: 1e-5 }, Vector { y: 1e-5 }].map(step => {
     lake.surface_at(place + step, seconds).height - lake.surface_at(place - step, seconds).height
   })
 
-  measured = Vector { x: rises[0], y: rises[1] } / 0.002
+  measured = Vector { x: rises[0], y: rises[1] } / 2e-5
   expect (measured - lake.surface_at(place, seconds).slope).length() < 0.0001
 }
 
