@@ -8,6 +8,8 @@ const nearest_depth = 0.6
 // These are in CSS pixels.
 pub data Screen { width: F64, height: F64 }
 
+pub fn Screen.focal_length(self) -> F64 { min(0.9 * @height, 1.35 * @width) }
+
 // `scale` is how many pixels a meter covers at this point's depth.
 pub data Point { x: F64, y: F64, scale: F64 }
 
@@ -31,7 +33,7 @@ pub fn Camera.new(pose: Pose, screen: Screen) -> Camera {
     height: pose.height,
     ahead: Vector.toward(pose.heading),
     horizon: pose.horizon * screen.height,
-    focal_length: min(0.9 * screen.height, 1.35 * screen.width),
+    focal_length: screen.focal_length(),
   }
 }
 

@@ -7,6 +7,12 @@ import ./camera { Camera, Pose, Screen }
 import ./splashes { reach_of }
 
 const margin = 18.0
+const toolbar_height = 56.0
+
+// How tall a ring has to look, as a share of its width. The nearest is kept rounder than the
+// furthest, which leaves room for the rest between them.
+const flattest_near_ring = 0.45
+const flattest_far_ring = 0.22
 
 // The camera watches the last splash for a moment before it rises.
 const pause_seconds = 0.7
@@ -36,10 +42,21 @@ pub fn result_height(screen: Screen) -> F64 {
   }
 }
 
+// The rings have to be between these two heights on the screen.
+fn highest_ring(screen: Screen) -> F64 {
+  max(0.08 * screen.height, min(toolbar_height, 0.175 * screen.height))
+}
+
+fn lowest_ring(screen: Screen) -> F64 { 0.93 * (screen.height - result_height(screen)) }
+
 // Finds the lowest camera that sees it all. A wide screen looks at the trail from one side, and a
 // tall one looks down along it.
 fn overview(run: Run, screen: Screen) -> Pose {
-  (slant, horizon) = if screen.width > screen.height { (82.0, 0.17) } else { (10.0, -0.4) }
+  (slant, sky) = if screen.width > screen.height { (82.0, 0.17) } else { (10.0, -0.4) }
+
+  // Rings look flat near the horizon, so a short window gives up its sky.
+  drop = flattest_near_ring * screen.focal_length()
+  horizon = min(sky, (lowest_ring(screen) - drop) / screen.height)
   heading = run.place().heading() + slant
   outline = outline_of(run)
   var height = 6.0
@@ -65,11 +82,12 @@ fn outline_of(run: Run) -> List<Vector> {
 fn framed(places: [Vector], pose: Pose, screen: Screen) -> Pose? {
   camera = Camera(pose, screen)
   right = camera.ahead.turned_right()
-  room_below = max(0.93 * (screen.height - result_height(screen)) - camera.horizon, 1.0)
+  room_below = lowest_ring(screen) - camera.horizon
   depths = places.map(place => camera.depth_of(place))
   back = camera.focal_length * pose.height / room_below - (depths.min() else 0.0)
-  top = camera.horizon + camera.focal_length * pose.height / (back + (depths.max() else 0.0))
-  if top < 0.08 * screen.height { return none }
+  roundness = pose.height / (back + (depths.max() else 0.0))
+  top = camera.horizon + camera.focal_length * roundness
+  if roundness < flattest_far_ring or top < highest_ring(screen) { return none }
 
   spread = max(screen.width / 2.0 - margin, 1.0) / camera.focal_length
   var leftmost = -F64.infinity(), rightmost = F64.infinity()
