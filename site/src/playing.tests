@@ -7,7 +7,9 @@ pub fn open_game(width: Int = 700, height: Int = 540) -> BrowserTab {
   tab.resize(width, height)
   tab.set_frame_rate(5)
   tab.visit("/")
-  wait(500ms)
+
+  // This is a whole number of frames, so a twin that takes steps of 200 ms keeps the page's time.
+  wait(600ms)
   tab
 }
 

@@ -1,6 +1,7 @@
 // Whole runs, played through the page.
 import test_tabs { BrowserTab, css, wait }
 import ./picture/overview { result_height }
+import ./picture/splashes { expect_a_ring_round_every_touch }
 import ./play { Play }
 import ./playing { open_game }
 import ./rules/lake { Lake }
@@ -55,6 +56,8 @@ test "a good pilot crosses by the keys, sees every touch light up, and goes on t
       seen += 1
     }
   }
+
+  expect_a_ring_round_every_touch(tab, edit twin)
 
   // Every touch of a crossing is a skip, and the pilot can't cross without being lifted.
   expect tab.texts(css("h2")) == ["All the way across!"] and twin.run.lifts() >= 3

@@ -1,4 +1,4 @@
-import test_tabs { css, wait }
+import test_tabs { BrowserTab, css, wait }
 import ../playing { open_game }
 import ../rules/lake { Lake }
 import ../rules/tilt { Tilt }
@@ -29,27 +29,20 @@ test "rings are drawn round the spot where the stone sank, and keep spreading" w
   }
 }
 
-test "the last view has a ring round every touch of a long run" with test_tabs {
-  set_time_limit(4m)
-  tab = open_game()
-  var twin = Play(Lake.heron.water)
-  tab.click("Throw")
-
+// The twin has to be level with the page, and no key may be held if it's still flying.
+pub fn expect_a_ring_round_every_touch(tab: BrowserTab, edit twin: Play) {
   // By then the replay's glows have faded, and can't be taken for rings.
-  while twin.seconds_since_end < 9.0 {
+  while twin.seconds_since_replay(twin.run.touches.size) < 2.0 {
     wait(200ms)
     twin.advance(0.2, Tilt {})
   }
 
-  // A large, sharp frame keeps the smallest rings apart. A resize starts the frames afresh, so this
-  // waits until one is due, which keeps the twin's clock the same as the page's.
-  wait(100ms)
+  // A large, sharp frame keeps the smallest rings apart.
   tab.resize(2560, 1440, pixel_ratio: 2.0)
   wait(200ms)
-  twin.advance(0.4, Tilt {})
+  twin.advance(0.2, Tilt {})
   screen = Screen { width: 2560.0, height: 1440.0 }
   camera = Camera(pose_for(twin, screen, false), screen)
-  expect twin.run.touches.size == 26 and twin.run.lifts() == 1
   for touch in twin.run.touches {
     share = ring_shares(twin.age_of(touch)).first_where(it => 0.45 < it <= 0.7) else panic("one is")
 
@@ -60,4 +53,26 @@ test "the last view has a ring round every touch of a long run" with test_tabs {
       expect tab.color_at(css("canvas"), at.x, at.y).r > 100
     }
   }
+}
+
+test "the last view has a ring round every touch of a long run" with test_tabs {
+  set_time_limit(4m)
+  tab = open_game()
+  var twin = Play(Lake.heron.water)
+  tab.click("Throw")
+  expect_a_ring_round_every_touch(tab, edit twin)
+  expect twin.run.touches.size == 26 and twin.run.lifts() == 1
+}
+
+test "the last view has a ring round every touch of a run that hit a boat" with test_tabs {
+  set_time_limit(4m)
+  tab = open_game()
+  var twin = Play(Lake.heron.water)
+  tab.click("Throw")
+  tab.key_down("right")
+  wait(2600ms)
+  tab.key_up("right")
+  twin.advance(2.6, Tilt { edge: 1.0 })
+  expect_a_ring_round_every_touch(tab, edit twin)
+  expect twin.run.ending == :hit_boat and twin.run.touches.size == 11
 }
