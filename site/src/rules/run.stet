@@ -159,6 +159,8 @@ pub fn Run.forecast(self) -> Touch? {
         @hop.arc.speed_at_height(touch.arrival.surface.height),
       )
       and identical(touch.arrival.motion.heading, @heading())
+      and identical(touch.arrival.motion.spin, @spin())
+      and touch.arrival.millis == @hop.end
       and identical(touch.arrival.tilt, @stone.tilt)
   }
 
