@@ -10,6 +10,19 @@ and they play the run back as a tune.
 
 It's written in Stet, whose pages are experimental. It has only been tried in Chromium.
 
+## Questions for the owner
+
+- **Should a stone ride up a wave that it would meet within 60 ms of a skip?** Today it does, which
+  keeps touches 60 ms apart, but moves that touch further on. In simulated runs that was about one
+  touch in 10,000. It came up to 16 ms later, and the stone sank either way. The alternative is to
+  judge it at once, and let two touches come closer together.
+- **Is a millisecond exact enough?** A touch is judged where the stone is in its first millisecond
+  under the water. The water's angle there was up to half a degree from its angle at the very point of
+  entry, which changed the verdict of about one touch in 10,000. The alternative is to find that point
+  within the millisecond.
+- **Should the stone have a size?** The rules treat it as a point, though it's drawn 84 cm wide. So
+  its rim can brush a boat without ending the run, and it passes through a lamp's mast.
+
 ## How to play
 
 | | |
@@ -35,8 +48,8 @@ distance and most skips on each lake. A run that you give up sets no record.
 
 ## The rules that it keeps
 
-The proofs take the stone's arc, the shape of the waves and the boats' hulls as the code gives them.
-Those formulas are only tested.
+The proofs take the stone's arc, the shape of the waves and the shape of the boats as the code gives
+them. Those formulas are only tested.
 
 **A skip or a sinking is decided by the stone's speed and its angle to the water at that exact spot.**
 - Proved: a touch is a skip just when the nose is between 0° and 45° to the water, the edge is within
@@ -55,7 +68,7 @@ Those formulas are only tested.
 - Checked at every skip: no two touches are less than 60 ms apart. The stone's climb is raised until
   that holds, and the code panics if straight up wouldn't do. It's proved that no run gets past this
   check with closer touches, that only the climb changes, and only for a stone that a wave would
-  catch. That a few degrees are always enough is only tested.
+  catch. That less than 10° is always enough is only tested.
 - Only tested: that the frame rate makes no difference to a steadily held push.
 
 **Still water never gives the stone more energy than it arrived with.**
@@ -69,13 +82,16 @@ Those formulas are only tested.
 **A run's ending is what the stone met.**
 - Proved: a run ends when the stone sinks, hits a boat or comes down on a shore, and at no other time.
   The ending says which, and only a stone on the far shore is credited with the whole lake.
-- Only tested: the meters of a shorter run, the count of lifts, and the words on the card.
+- Only tested: that the boat it can hit is the one that's drawn, the meters of a shorter run, the count
+  of lifts, and the words on the card.
 
 **The run ends with a view of all its rings.**
-- Proved: every frame calls the code that draws a touch's rings, for every touch.
-- Only tested: that this code puts them on the canvas, which is read back for all 26 touches of one
-  run, that the camera comes to hold them all, and that the card doesn't cover them, in seven windows
-  down to 320 pixels wide or high.
+- Proved: drawing a frame calls the code that draws a touch's rings, for every touch.
+- Only tested: that this code puts them on the canvas, which is read back for every touch of a
+  sinking, a crossing and a run that hit a boat.
+- Only tested: that the camera comes to hold them all, clear of the sound button, and from high enough
+  that each looks like a ring. That the card doesn't cover them is tried in seven windows, down to 320
+  pixels wide or high.
 
 **Records are kept for runs that end.**
 - Proved: adding a run that has ended leaves the better of it and the old record, and leaves the other
