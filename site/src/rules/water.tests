@@ -92,3 +92,10 @@ test "the water along a line is the same there as the whole" (y: u8, heading: u8
     expect nearby.surface_at(place, 2.0) == water.surface_at(place, 2.0)
   }
 }
+
+test "the water along a line keeps a patch that the line only just touches" {
+  (from, direction) = (Vector { x: -10.0, y: 108.0 }, Vector.toward(180.0))
+  place = from + direction * 8.0
+  expect water.along(from, from + direction * 3.0, 2.0).surface_at(place, 2.0)
+    == water.surface_at(place, 2.0)
+}
