@@ -23,6 +23,9 @@ pub fn Water.along(self, from: Vector, to: Vector, seconds: F64) -> Water {
     boats: @boats.filter(
       boat => (boat.wake_middle(seconds) - from).dot(across).abs() < wake_radius
     ),
-    patches: @patches.filter(patch => (patch.middle - from).dot(across).abs() < patch.radius),
+    // The extra millimeter allows for rounding at a patch's rim.
+    patches: @patches.filter(
+      patch => (patch.middle - from).dot(across).abs() < patch.radius + 0.001
+    ),
   }
 }
