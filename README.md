@@ -10,19 +10,6 @@ and they play the run back as a tune.
 
 It's written in Stet, whose pages are experimental. It has only been tried in Chromium.
 
-## Questions for the owner
-
-- **Should a stone ride up a wave that it would meet within 60 ms of a skip?** Today it does, which
-  keeps touches 60 ms apart, but moves that touch further on. In simulated runs that was about one
-  touch in 10,000. It came up to 16 ms later, and the stone sank either way. The alternative is to
-  judge it at once, and let two touches come closer together.
-- **Is a millisecond exact enough?** A touch is judged where the stone is in its first millisecond
-  under the water. The water's angle there was up to half a degree from its angle at the very point of
-  entry, which changed the verdict of about one touch in 10,000. The alternative is to find that point
-  within the millisecond.
-- **Should the stone have a size?** The rules treat it as a point, though it's drawn 84 cm wide. So
-  its rim can brush a boat without ending the run, and it passes through a lamp's mast.
-
 ## How to play
 
 | | |
@@ -44,7 +31,40 @@ stone's angle to the water at the marker, so keep its dot near the cross.
   itself. Below about 43% spin it's quick to turn, and falls over if it's left alone.
 
 A run plays at half speed, and each lake is the same at every throw. The browser keeps your best
-distance and most skips on each lake. A run that you give up sets no record.
+distance, most skips and most points on each lake. A run that you give up sets no record.
+
+### Gates and points
+
+- A gate is two buoys 6 m apart, on a line parallel to the shores. Buoys are no obstacle.
+- It's decided once, in the first millisecond that the stone is on or beyond its line, even the run's
+  last. Within 3 m of the middle, inclusive, at any height, it's passed. Otherwise it's missed.
+- A passed gate is carved if the hop that reached it began on a wave's face. That's water sloping 5°
+  or more in any direction, with no chop at all, so not even the faint rim of a patch.
+- The nth gate passed in a row earns 10 × n, doubled if it's carved. A miss restarts the row.
+  Crossing adds 50.
+- The last view shows the gates reached, with their outcomes, and colors each touch's rings as the
+  marker would.
+
+### The ghost
+
+- Each lake keeps its best finished run: most points, then most whole meters, then least time. A full
+  tie keeps the older.
+- A throw shows the ghost that the lake had at that moment, as a faint stone on the water and the map.
+  It flies until its own run ended, even if yours ends first, and makes no rings or sound.
+- Records from before there were gates stay, with no points or ghost until a run ends on that lake.
+- An unreadable ghost is dropped. The records stay, best points included, and the next run to end
+  there becomes the ghost.
+
+### The limits of the rules
+
+- **A stone rides up a wave that it would meet within 60 ms of a skip.** That keeps touches 60 ms
+  apart, and moves the touch further on. In simulated runs it moved about one touch in 10,000, by up
+  to 16 ms, and the stone sank either way.
+- **Time goes in whole milliseconds,** in which the stone moves up to 2 cm. A touch is judged in its
+  first millisecond under the water. In simulated runs the water's angle there was up to half a degree
+  from that at the very point of entry, which changed about one verdict in 10,000.
+- **The stone is a point,** at gates too, though it's drawn 84 cm wide. Its rim can brush a boat
+  without ending the run, or overlap a gate that it misses, and it passes through a lamp's mast.
 
 ## The rules that it keeps
 
@@ -59,7 +79,6 @@ them. Those formulas are only tested.
   water at its own place. No millisecond of a hop is left out.
 - Only tested: that the angle that's judged is the water's true one, to a hundredth of a degree, and
   that the speed that's judged is the speed at which the stone is moving.
-- "Exact" has a limit: time goes in whole milliseconds, in which the stone moves up to 2 cm.
 
 **Each touch counts once.**
 - Proved: one touch is recorded each time that the stone comes down on the water, and none at any
