@@ -18,12 +18,15 @@ test "a stone that goes straight makes a fair start, but never gets across" {
   expect run.skips() >= 10 and run.ending != :crossed
 }
 
+// A run can last 58 s, and the boats then coast for up to 10 s more.
+const longest_seconds = 70
+
 test "the water along both shores stays still for as long as a run lasts" {
   water = each(Lake.heron, Lake.ferry, Lake.long).water
-  for millis in 0..=45_000 by 5000 {
-    for x in -100..100 {
+  for seconds in 0..=longest_seconds {
+    for x in -160..160 {
       for y in [0.0, water.width] {
-        expect water.surface_at(Vector { x: F64(x), y }, to_seconds(millis)).is_still()
+        expect water.surface_at(Vector { x: F64(x), y }, F64(seconds)).is_still()
       }
     }
   }
@@ -66,7 +69,7 @@ test "the water's tilt is that of its true shape, at any heading" {
   for step in 0..20_000 {
     // These strides scatter the spots over the lake, the length of a run and the compass.
     place = Vector { x: F64(step * 37 % 1201) / 10.0 - 60.0, y: water.width * F64(step) / 20_000.0 }
-    (seconds, heading) = (F64(step * 53 % 450) / 10.0, F64(step * 71 % 360))
+    (seconds, heading) = (F64(step * 53 % (10 * longest_seconds)) / 10.0, F64(step * 71 % 360))
     tilt = water.surface_at(place, seconds).tilt(heading)
     expect tilt.nose.is_near(measured_rise(water, place, seconds, heading), 0.01)
     expect tilt.edge.is_near(measured_rise(water, place, seconds, heading - 90.0), 0.01)
@@ -96,7 +99,7 @@ test "away from the boats and the patches, every lake is still" (
   y: u8,
   seconds: u8,
 ) {
-  (water, time) = (lake.water, F64(seconds) / 5.0)
+  (water, time) = (lake.water, F64(longest_seconds) * F64(seconds) / 255.0)
   place = Vector { x: F64(x) / 2.0, y: water.width * F64(y) / 255.0 }
   surface = water.surface_at(place, time)
   if water.boats.all(boat => (place - boat.wake_middle(time)).length() >= wake_radius) {
