@@ -1,14 +1,26 @@
 // The three reservoirs. Each is the same at every throw, so a player can learn a line across it.
 import ./boat { Boat }
+import ./course { Gate }
 import ./patch { Patch }
 import ./vector { Vector }
 import ./water { Water }
 
 // Records are saved under these names.
-pub table Lake | title: Str    | water: Water {
-  heron        | "Heron Reach" | heron_reach()
-  ferry        | "Ferry Sound" | ferry_sound()
-  long         | "Long Water"  | long_water()
+pub table Lake | title: Str    | water: Water  | gates: List<Gate> {
+  heron        | "Heron Reach" | heron_reach() | heron_gates
+  ferry        | "Ferry Sound" | ferry_sound() | ferry_gates
+  long         | "Long Water"  | long_water()  | long_gates
+}
+
+const heron_gates = gates_at([(30, 0), (84, 10), (124, 22), (192, 8), (222, -12)])
+const ferry_gates = gates_at([(50, -8), (78, -20), (110, -24), (168, -2), (192, 14), (276, 8)])
+
+const long_gates =
+  gates_at([(52, 10), (80, 24), (114, 26), (172, 4), (198, -12), (280, -6), (332, 14), (382, 8)])
+
+// Each middle is in meters out, and meters to the right of the throw.
+fn gates_at(middles: [(Int, Int)]) -> List<Gate> {
+  middles.map(((out, right)) => Gate { middle: Vector { x: F64(right), y: F64(out) } })
 }
 
 fn heron_reach() -> Water {

@@ -1,4 +1,5 @@
 // One throw, from the stone leaving the hand until it stops.
+import ./course { Course, Gate }
 import ./hop { Arc, Hop, to_seconds, touch_millis }
 import ./stone { Stone }
 import ./tilt { Tilt }
@@ -23,6 +24,7 @@ pub type Run {
   pub readonly hop: Hop,
   pub readonly touches: List<Touch>,
   pub readonly ending: Ending?,
+  pub readonly course: Course,
 }
   // No touch is counted twice: each begins after the one before it is over.
   claim every i in 1..@touches.size {
@@ -54,11 +56,20 @@ pub type Run {
     }
   }
 
-pub fn Run.new(water: Water) -> Run {
+pub fn Run.new(water: Water, gates: [Gate] = []) -> Run {
   claim identical(result.water, water) and identical(result.hop.arc, throw)
   claim result.millis == 0 and result.touches.is_empty() and result.ending is none
+  claim identical(result.course.gates, gates) and result.course.decisions.is_empty()
 
-  Run { water, millis: 0, stone: Stone {}, hop: Hop(throw, water), touches: [], ending: none }
+  Run {
+    water,
+    millis: 0,
+    stone: Stone {},
+    hop: Hop(throw, water),
+    touches: [],
+    ending: none,
+    course: Course(gates),
+  }
 }
 
 // Moves on by one millisecond.
@@ -112,12 +123,21 @@ pub fn Run.tick(edit self, push: Tilt) {
   // A boat or a shore ends the run at once, and nothing ends it in the air.
   claim if was_flying and not meets_water { (@ending is none) == (met is none) }
 
+  // Gates are decided by where the stone now is, even as the run ends. What carves one is the touch
+  // that began the hop, and never a touch in this same millisecond.
+  claim if was_flying {
+    is_from_face = (old @touches).last() is some(last) and last.arrival.surface.is_face()
+    @course.follows(old @course, (old @hop).arc.place_at(@millis), @millis, is_from_face)
+  }
+
   // A run that's over stays as it is.
   claim if old @ending is not none { identical(self, old self) }
 
   if @ending is not none { return }
   @stone.steer(push, @hop.arc.motion.spin, to_seconds(1))
   @millis += 1
+  is_from_face = @touches.last() is some(last) and last.arrival.surface.is_face()
+  @course.reach(@hop.arc.place_at(@millis), @millis, is_from_face)
   if @millis < @hop.end { return }
 
   match @hop.obstacle {

@@ -17,6 +17,12 @@ pub Surface is vector
 
 pub fn Surface.is_still(self) -> Bool { self == Surface {} }
 
+// The rise for each meter of water that slopes at 5 degrees.
+const gentlest_face = (5.0).to_radians().tan()
+
+// A wave's face may slope in any direction.
+pub fn Surface.is_face(self) -> Bool { @slope.length() >= gentlest_face and @chop == 0.0 }
+
 // These waves as they die away, from full strength where `share` is 1 to nothing where it's 0.
 // `growth` is how much `share` rises for each meter. A wave that dies away slopes as it does so.
 pub fn Surface.faded(self, share: F64, growth: Vector) -> Surface {
