@@ -50,7 +50,7 @@ test "a run that hits a boat is told so, and is saved only as far as the boat" {
   tab.key_up("right")
   wait(9s)
   expect tab.texts(css("h2")) == ["Clonk"] and tab.texts(css(".count"))[..2] == ["11", "45"]
-  expect tab.stored(:local, "records") == `{"bests":{"heron":{"meters":45,"skips":11}}}`
+  expect tab.stored(:local, "records") == `{"bests":{"heron":{"meters":45,"skips":11,"points":0}}}`
   tab.click("Change lake")
   expect tab.texts(css(".lake.heron small")) == ["45 of 250 m"]
 }

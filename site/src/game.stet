@@ -11,7 +11,7 @@ pub type Phase = ready | flying | paused | over
 
 pub var phase = Phase.ready
 pub var lake = Lake.heron
-pub var play = Play(Lake.heron.water)
+pub var play = Play(Lake.heron)
 
 live saved = storage.slot("records", Records())
 pub live records = @saved.value
@@ -21,11 +21,11 @@ pub var best_before = Best {}
 
 // A run is scored just when it has ended, and under the lake that it was thrown on.
 tested claim (@phase == :over) == (@play.run.ending is not none)
-tested claim @play.run.water == @lake.water
+tested claim @play.run.water == @lake.water and @play.run.course.gates == @lake.gates
 
 pub fn go_to_beach(chosen: Lake) {
   @lake = chosen
-  @play = Play(chosen.water)
+  @play = Play(chosen)
   @phase = :ready
 }
 

@@ -2,11 +2,11 @@
 import ./picture/camera { Pose }
 import ./rules/easing { ease }
 import ./rules/hop { to_seconds }
+import ./rules/lake { Lake }
 import ./rules/run { Run }
 import ./rules/tilt { Tilt }
 import ./rules/touch { Touch }
 import ./rules/vector { Vector }
-import ./rules/water { Water }
 
 // A real stone skips too quickly to steer, so the run goes at this share of its true speed.
 pub const slow_motion = 0.5
@@ -23,8 +23,8 @@ pub type Play {
   followed_height: F64,
 }
 
-pub fn Play.new(water: Water) -> Play {
-  run = Run(water)
+pub fn Play.new(lake: Lake) -> Play {
+  run = Run(lake.water, gates: lake.gates)
   Play { run, followed_height: run.height() }
 }
 

@@ -3,7 +3,7 @@ import ./rules/lake { Lake }
 import ./rules/pilots { Pilot }
 
 fn played(frames_a_second: Int) -> Run {
-  var play = Play(Lake.heron.water)
+  var play = Play(Lake.heron)
   while play.run.ending is none { play.advance(1.0 / F64(frames_a_second), Tilt { edge: 0.1 }) }
   play.run
 }
@@ -14,7 +14,7 @@ test "a run has the same touches at any frame rate" {
 
 test "the camera keeps the stone on the screen" {
   screen = each(Screen { width: 1280.0, height: 800.0 }, Screen { width: 390.0, height: 800.0 })
-  var play = Play(each(Lake.heron, Lake.ferry, Lake.long).water)
+  var play = Play(each(Lake.heron, Lake.ferry, Lake.long))
   while play.run.ending is none {
     play.advance(0.05, Pilot.hunting.push(play.run))
     stone = Camera(play.chase_pose(), screen).project(play.run.place(), height: play.run.height())

@@ -23,7 +23,7 @@ fn hold(tab: BrowserTab, before: F64, now: F64, less: Str, more: Str) {
 
 // The pilot flies a twin of the run, and presses the same keys on the page.
 fn fly_alongside(tab: BrowserTab, pilot: Pilot) -> Play {
-  var twin = Play(Lake.heron.water), held = Tilt {}
+  var twin = Play(Lake.heron), held = Tilt {}
   tab.click("Throw")
   while twin.run.ending is none {
     push = pilot.push(twin.run)

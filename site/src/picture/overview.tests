@@ -81,7 +81,7 @@ test "the camera comes to rest on every ring, after any run and in any window" (
   height: Pixels,
   is_calm: Bool,
 ) {
-  var play = Play(lake.water)
+  var play = Play(lake)
   while play.seconds_since_end < 3.4 {
     play.advance(0.05, push_toward(play.run, Tilt { nose: F64(nose), edge: F64(edge) }))
   }

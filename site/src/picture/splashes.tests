@@ -8,7 +8,7 @@ import ./overview { pose_for }
 test "rings are drawn round the spot where the stone sank, and keep spreading" with test_tabs {
   set_time_limit(120s)
   tab = open_game(width: 700, height: 540)
-  var twin = Play(Lake.heron.water)
+  var twin = Play(Lake.heron)
   tab.click("Throw")
   tab.key_down("down")
   for frame in 1..=45 {
@@ -58,7 +58,7 @@ pub fn expect_a_ring_round_every_touch(tab: BrowserTab, edit twin: Play) {
 test "the last view has a ring round every touch of a long run" with test_tabs {
   set_time_limit(4m)
   tab = open_game()
-  var twin = Play(Lake.heron.water)
+  var twin = Play(Lake.heron)
   tab.click("Throw")
   expect_a_ring_round_every_touch(tab, edit twin)
   expect twin.run.touches.size == 26 and twin.run.lifts() == 1
@@ -67,7 +67,7 @@ test "the last view has a ring round every touch of a long run" with test_tabs {
 test "the last view has a ring round every touch of a run that hit a boat" with test_tabs {
   set_time_limit(4m)
   tab = open_game()
-  var twin = Play(Lake.heron.water)
+  var twin = Play(Lake.heron)
   tab.click("Throw")
   tab.key_down("right")
   wait(2600ms)

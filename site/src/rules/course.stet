@@ -91,3 +91,39 @@ pub fn Course.reach(edit self, place: Vector, millis: Int, is_from_face: Bool) {
 
 // A carved gate counts as passed too.
 pub fn Course.passed(self) -> Int { @decisions.count(decision => decision.passage != :missed) }
+
+// How many gates in a row have been passed, once the first `count` are decided.
+spec fn row(decisions: [Decision], count: Int) -> Int {
+  require 0 <= count <= decisions.size
+
+  if count == 0 or decisions[count - 1].passage == :missed {
+    0
+  } else {
+    row(decisions, count - 1) + 1
+  }
+}
+
+// What the first `count` gates earn. The nth in a row earns 10 × n, doubled if it's carved.
+pub spec fn earned(decisions: [Decision], count: Int) -> Int {
+  require 0 <= count <= decisions.size
+
+  if count == 0 { return 0 }
+  earned(decisions, count - 1) + match decisions[count - 1].passage {
+    :missed => 0
+    :passed => 10 * row(decisions, count)
+    :carved => 20 * row(decisions, count)
+  }
+}
+
+// The points for each gate that's been decided.
+pub fn Course.earnings(self) -> List<Int> {
+  claim result.size == @decisions.size and result.sum() == earned(@decisions, @decisions.size)
+
+  var earnings = List<Int>(), in_a_row = 0
+  for decision in @decisions {
+    in_a_row = if decision.passage == :missed { 0 } else { in_a_row + 1 }
+    earnings.push(if decision.passage == :carved { 20 * in_a_row } else { 10 * in_a_row })
+  }
+
+  earnings
+}

@@ -100,12 +100,46 @@ test "left alone on Heron Reach, the stone passes one gate and goes to the left 
   expect passages(run.course) == [:passed, :missed, :missed] and run.course.passed() == 1
   expect [1, 2].map(i => (Lake.heron.gates[i].middle - run.course.decisions[i].place).x.round())
     == [8.0, 19.0]
-  expect run.skips() == 25 and run.meters() == 143
+  expect run.skips() == 25 and run.meters() == 143 and run.points() == 10
 }
 
 test "left alone on Long Water, the stone misses two gates" {
   run = finished(Lake.long.water, Lake.long.gates)
-  expect passages(run.course) == [:missed, :missed] and run.meters() == 93
+  expect passages(run.course) == [:missed, :missed] and run.meters() == 93 and run.points() == 0
+}
+
+// Lays a gate on or off a hands-off run's path for each of `wanted`, and flies the run again.
+fn flown_for(water: Water, wanted: [Passage]) -> Run {
+  var gates = List<Gate>()
+  for touch in finished(water, []).touches {
+    passage = wanted.get(gates.size) else break
+    if touch.arrival.surface.is_face() != (passage == :carved) { continue }
+
+    aside = if passage == :missed { 4.0 } else { 0.0 }
+    gates.push(Gate { middle: touch.arrival.place + Vector { x: aside, y: 0.1 } })
+  }
+
+  run = finished(water, gates)
+  expect passages(run.course) == wanted
+  run
+}
+
+const swells: List<Patch> = [18.5, 46.0].map(y => {
+  Patch { middle: Vector { y }, radius: 7.0, waves: :swell(Vector { y: 1.0 }) }
+})
+
+test "passed, carved, missed, passed, carved and a crossing earn 150 points" {
+  run = flown_for(Water { width: 70.0, patches: swells }, [
+    :passed, :carved, :missed, :passed, :carved,
+  ])
+  expect run.course.earnings() == [10, 40, 0, 10, 40] and run.course.passed() == 4
+  expect run.ending == :crossed and run.points() == 150
+}
+
+test "passed, passed and carved earn 90 points, which hitting a boat doesn't take away" {
+  boat = Boat { start: Vector { x: -6.0, y: 60.0 }, bow: Vector { x: 1.0 } }
+  run = flown_for(Water { ..still, boats: [boat], patches: swells }, [:passed, :passed, :carved])
+  expect run.ending == :hit_boat and run.points() == 90
 }
 
 type Nose = Int where 5 <= it <= 40

@@ -2,8 +2,8 @@
 import json { Json }
 import ./run { Run }
 
-// The two may come from different runs.
-pub data Best { meters: Int = 0, skips: Int = 0 }
+// These may come from different runs. A record from before there were gates has no points.
+pub data Best { meters: Int = 0, skips: Int = 0, points: Int? = none }
 pub Best is Json
 
 // The keys are the lakes' names. Other files can change them only by `add`.
@@ -27,6 +27,7 @@ pub fn Records.add(edit self, lake: Str, run: Run) -> Best {
   claim if run.ending is not none {
     @best_on(lake).meters == max(result.meters, run.meters())
       and @best_on(lake).skips == max(result.skips, run.skips())
+      and @best_on(lake).points == max(result.points else 0, run.points())
   }
 
   claim every name, best in old @bests { name == lake or @best_on(name) == best }
@@ -37,6 +38,7 @@ pub fn Records.add(edit self, lake: Str, run: Run) -> Best {
   @bests[lake] = Best {
     meters: max(before.meters, run.meters()),
     skips: max(before.skips, run.skips()),
+    points: max(before.points else 0, run.points()),
   }
 
   before

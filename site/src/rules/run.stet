@@ -1,5 +1,5 @@
 // One throw, from the stone leaving the hand until it stops.
-import ./course { Course, Gate }
+import ./course { Course, Gate, earned }
 import ./hop { Arc, Hop, to_seconds, touch_millis }
 import ./stone { Stone }
 import ./tilt { Tilt }
@@ -14,6 +14,8 @@ const throw = Arc {
   height: 0.9,
   motion: Motion { speed: 15.0, heading: 0.0, climb: 9.0, spin: 1.0 },
 }
+
+const crossing_points = 50
 
 pub type Ending = sank(Fault) | crossed | came_back | hit_boat
 
@@ -202,6 +204,13 @@ pub fn Run.skips(self) -> Int {
 }
 
 pub fn Run.lifts(self) -> Int { @touches.count(touch => touch.is_lift()) }
+
+pub fn Run.points(self) -> Int {
+  spec for_gates = earned(@course.decisions, @course.decisions.size)
+  claim result == for_gates + if @ending == :crossed { 50 } else { 0 }
+
+  @course.earnings().sum() + if @ending == :crossed { crossing_points } else { 0 }
+}
 
 // How far across the stone is, in whole meters. Only a stone on the far shore has gone all the way.
 pub fn Run.meters(self) -> Int {
