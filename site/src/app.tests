@@ -28,7 +28,8 @@ test "holding the nose down sinks the stone at its first touch, and it can be th
   tab.key_down("down")
   wait(3s)
   tab.key_up("down")
-  expect tab.texts(css("h2")) == ["It dug in"] and tab.texts(css(".count")) == ["0", "10", "0"]
+  expect tab.texts(css("h2")) == ["It dug in"]
+    and tab.texts(css(".count")) == ["0", "0", "0", "10", "0"]
   tab.press("space")
   wait(2s)
   expect tab.texts(css(".score p")) == ["1 skip", "14 m of 250"]

@@ -38,14 +38,15 @@ button.primary { font-weight: 700 }
 .welcome .how { grid-row: span 2 }
 
 .lakes { display: grid; grid-template-columns: repeat(3, 1fr); gap: 0.5rem }
-.lake { display: grid; gap: 0; align-content: end; justify-items: center; min-height: 4.4rem; padding: 0.4rem 0.2rem; border-radius: 0.6rem; color: white; line-height: 1.25; text-align: center; opacity: 0.75 }
+.lake { --sky: 1.15rem; display: grid; gap: 0; align-content: start; justify-items: center; padding: calc(var(--sky) + 0.3rem) 0.2rem 0.4rem; border-radius: 0.6rem; color: white; line-height: 1.25; text-align: center; opacity: 0.75 }
 .lake:hover { opacity: 1 }
 .lake[aria-pressed="true"] { opacity: 1; box-shadow: 0 0 0 2px white }
 .lake b { font-size: 0.92rem }
 .lake small { color: #dfe8f5; font-size: 0.78rem }
-.lake.heron { background: linear-gradient(#f08f78, #ffc98a 26%, #4a3d68 27%, #0c2f45) }
-.lake.ferry { background: linear-gradient(#6cb0d6, #f6f0d8 26%, #2a6272 27%, #07474f) }
-.lake.long { background: linear-gradient(#1b2858, #6f86b8 26%, #161f45 27%, #04101f) }
+.lake .points { font-size: 0.78rem; font-weight: 700 }
+.lake.heron { background: linear-gradient(#f08f78, #ffc98a var(--sky), #4a3d68 var(--sky), #0c2f45) }
+.lake.ferry { background: linear-gradient(#6cb0d6, #f6f0d8 var(--sky), #2a6272 var(--sky), #07474f) }
+.lake.long { background: linear-gradient(#1b2858, #6f86b8 var(--sky), #161f45 var(--sky), #04101f) }
 
 .paused { inset: 50% 1rem auto; translate: 0 -50%; max-width: 30rem }
 
@@ -57,18 +58,25 @@ dl div { display: flex; flex-direction: column; white-space: nowrap }
 dt { color: #c6d0e0; font-size: 0.72rem; letter-spacing: 0.08em; text-transform: uppercase }
 dd { margin: 0 }
 .count { font: 2.4rem / 1.1 var(--font-heading) }
-.best { color: #c6d0e0; font-size: 0.8rem }
+.best, .total { color: #c6d0e0; font-size: 0.8rem }
 .best.new { color: #9ff5d8; font-weight: 700 }
 .choices { display: grid; gap: 0.5rem }
 
 @keyframes rise { from { opacity: 0; translate: 0 1.5rem } }
 
+/* Five figures leave no room for the words beside them, so those go above. */
+@media (max-width: 900px) {
+  .result { max-width: 38rem; grid-template-columns: 1fr auto; gap: 0.4rem 1rem; padding-block: 0.7rem }
+  .result hgroup { grid-column: 1 / -1 }
+}
+
 @media (max-width: 640px) {
   .title { inset: 3.6rem 1rem auto }
   .panel { grid-template-columns: 1fr; gap: 0.7rem; padding: 0.9rem 1rem }
-  .lake { min-height: 3.9rem }
+  .lake { --sky: 0.8rem }
   .result { text-align: center }
-  dl { justify-content: center }
+  dl { justify-content: space-evenly; gap: 0.3rem }
+  .count { font-size: min(2.4rem, 8vw) }
   .choices { grid-auto-flow: column }
 }
 
@@ -79,12 +87,34 @@ dd { margin: 0 }
   .how, .result p { font-size: 0.82rem }
 }
 
+@media (min-width: 480px) and (max-width: 640px) and (max-height: 520px) {
+  .how { grid-template: auto auto / 1fr 1.3fr; grid-auto-flow: column }
+  .how li { gap: 0.3rem }
+  .how .touch { grid-row: span 2 }
+}
+
+/* On a phone that's held sideways, the result keeps to half of the height. */
+@media (min-width: 480px) and (max-height: 520px) {
+  .result { grid-template-columns: 1fr auto; gap: 0.3rem 0.7rem; padding: 0.5rem 0.8rem; text-align: start }
+  .result hgroup { grid-column: 1 / -1 }
+  .result p { margin: 0 }
+  dl { justify-content: space-between; gap: 0.3rem }
+  .choices { grid-auto-flow: row; gap: 0.3rem }
+  .choices button { min-height: 2.2rem; padding-inline: 0.7rem; font-size: 0.9rem }
+}
+
+@media (max-width: 420px) {
+  .lake { padding-inline: 0 }
+  .lake b { font-size: min(0.92rem, 3.8vw) }
+  .lake small, .lake .points, .best, .total { font-size: 0.72rem }
+}
+
 /* Here the stacked card leaves just a strip for the title. */
 @media (max-width: 640px) and (max-height: 420px), (max-width: 420px) and (max-height: 540px) {
   .title { inset: 1rem 4rem auto }
   .title p { display: none }
   .welcome { row-gap: 0.4rem }
-  .lake { min-height: 3.2rem }
+  .lake { --sky: 0.4rem }
 }
 
 @media (prefers-reduced-motion: reduce) {

@@ -36,6 +36,9 @@ view LakeButton(lake: Lake) {
         "{width} m across"
       }
     </small>
+    if best.points is some(points) {
+      <span class="points">{points.with_noun("point", "points")}</span>
+    }
   </button>
 }
 
@@ -75,6 +78,12 @@ pub view Result(run: Run, ending: Ending) {
   <section class="panel result">
     <hgroup role="status"><h2>{headline}</h2><p>{lesson}</p></hgroup>
     <dl>
+      <Figure label="Points" count={run.points()} best={game.best_before.points else 0}/>
+      <div>
+        <dt>"Gates"</dt>
+        <dd class="count">"{run.course.passed()}"</dd>
+        <dd class="total">"of {run.course.gates.size}"</dd>
+      </div>
       <Figure label="Skips" count={run.skips()} best={game.best_before.skips}/>
       <Figure label="Meters" count={run.meters()} best={game.best_before.meters}/>
       <div><dt>"Lifts"</dt><dd class="count gold">"{run.lifts()}"</dd></div>

@@ -17,13 +17,14 @@ test "a best is announced once, outlasts a reload, and belongs to its own lake" 
   expect tab.texts(css(".lake small")) == ["250 m across", "320 m across", "420 m across"]
   tab.click(css(".lake.ferry"))
   skip_once(tab, "Throw")
-  expect tab.texts(css(".count")) == ["1", "18", "0"]
-  expect tab.texts(css(".best")) == ["New best", "New best"]
+  expect tab.texts(css(".count")) == ["0", "0", "1", "18", "0"]
+  expect tab.texts(css(".best")) == ["Best 0", "New best", "New best"]
 
   skip_once(tab, "Throw again")
-  expect tab.texts(css(".best")) == ["Best 1", "Best 18"]
+  expect tab.texts(css(".best")) == ["Best 0", "Best 1", "Best 18"]
   tab.reload()
   expect tab.texts(css(".lake small")) == ["250 m across", "18 of 320 m", "420 m across"]
+  expect tab.texts(css(".lake .points")) == ["0 points"]
 }
 
 test "a short run leaves a better record alone, even one that another tab set meanwhile" {
@@ -34,7 +35,7 @@ test "a short run leaves a better record alone, even one that another tab set me
   wait(200ms)
   expect tab.attribute(css(".record"), "d") == "M-58 90H58"
   wait(3s)
-  expect tab.texts(css(".best")) == ["Best 12", "Best 90"]
+  expect tab.texts(css(".best")) == ["Best 0", "Best 12", "Best 90"]
   tab.click("Change lake")
   expect tab.texts(css(".lake.heron small")) == ["90 of 250 m"]
 }
@@ -49,7 +50,8 @@ test "a run that hits a boat is told so, and is saved only as far as the boat" {
   wait(2600ms)
   tab.key_up("right")
   wait(9s)
-  expect tab.texts(css("h2")) == ["Clonk"] and tab.texts(css(".count"))[..2] == ["11", "45"]
+  expect tab.texts(css("h2")) == ["Clonk"]
+    and tab.texts(css(".count"))[..4] == ["0", "0", "11", "45"]
   expect tab.stored(:local, "records") == `{"bests":{"heron":{"meters":45,"skips":11,"points":0}}}`
   tab.click("Change lake")
   expect tab.texts(css(".lake.heron small")) == ["45 of 250 m"]
@@ -102,5 +104,23 @@ test "damaged records are treated as none" {
   tab.store(:local, "records", "\{")
   tab.reload()
   skip_once(tab, "Throw")
-  expect tab.texts(css(".best")) == ["New best", "New best"]
+  expect tab.texts(css(".best")) == ["Best 0", "New best", "New best"]
+}
+
+test "a record from before there were gates stays, and gets points when a run ends there" {
+  set_time_limit(4m)
+  tab = open_game()
+  tab.store(:local, "records", `{"bests":{"heron":{"meters":250,"skips":40}}}`)
+  tab.reload()
+  expect tab.texts(css(".lake.heron")) == ["Heron Reach Crossed ✓"]
+  tab.click("Throw")
+  wait(30s)
+  expect tab.texts(css("dl div"))
+    == ["Points 10 New best", "Gates 1 of 5", "Skips 25 Best 40", "Meters 143 Best 250", "Lifts 1"]
+  expect tab.stored(:local, "records")
+    == `{"bests":{"heron":{"meters":250,"skips":40,"points":10}}}`
+  skip_once(tab, "Throw again")
+  expect tab.texts(css("dl div"))[..2] == ["Points 0 Best 10", "Gates 0 of 5"]
+  tab.reload()
+  expect tab.texts(css(".lake.heron")) == ["Heron Reach Crossed ✓ 10 points"]
 }

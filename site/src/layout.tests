@@ -1,4 +1,6 @@
 import test_tabs { BrowserTab, css, wait }
+import ./picture/camera { Screen }
+import ./picture/overview { result_height }
 import ./playing { open_game }
 
 with test_tabs
@@ -24,7 +26,7 @@ test "the first card doesn't cover the title on a small phone that's held sidewa
 }
 
 // These are common sizes, and those on each side of the style sheets' limits.
-const widths = [320, 360, 420, 421, 480, 568, 640, 641, 712, 760, 761, 1024, 1920]
+const widths = [320, 360, 420, 421, 480, 568, 640, 641, 712, 760, 761, 900, 901, 1024, 1920]
 const heights = [320, 360, 420, 421, 480, 520, 521, 540, 541, 640, 800, 1138]
 
 fn expect_apart_in_any_window(tab: BrowserTab, parts: [Literal]) {
@@ -44,6 +46,35 @@ fn expect_apart_in_any_window(tab: BrowserTab, parts: [Literal]) {
 test "the parts of the first screen fit any window, and none covers another" {
   set_time_limit(3m)
   expect_apart_in_any_window(open_game(), [".title", ".welcome", ".toolbar"])
+}
+
+// These are the widest figures that each lake can show.
+const full_records = `{"bests":{"heron":{"meters":249,"skips":100,"points":350},"ferry":{"meters":319,"skips":100,"points":470},"long":{"meters":419,"skips":100,"points":770}}}`
+
+test "the first screen still fits when every lake has points" {
+  set_time_limit(3m)
+  tab = open_game()
+  tab.store(:local, "records", full_records)
+  expect_apart_in_any_window(tab, [".title", ".welcome", ".toolbar"])
+}
+
+test "the result keeps to its room, which is at most half of a phone that's held sideways" {
+  set_time_limit(3m)
+  tab = open_game()
+  tab.store(:local, "records", full_records)
+  tab.click("Throw")
+  tab.key_down("down")
+  wait(4s)
+  for width in widths {
+    for height in heights {
+      if max(width, height) < 480 { continue }
+      tab.resize(width, height)
+      room = result_height(Screen { width: F64(width), height: F64(height) })
+      expect tab.bounding_box(css(".result")).y >= F64(height) - room
+      expect not tab.overflows_horizontally(css(".result, dl"))
+      if width >= 480 and height <= 520 { expect room <= F64(height) / 2.0 }
+    }
+  }
 }
 
 test "the instruments fit any window, and none covers another" {

@@ -61,7 +61,8 @@ test "a good pilot crosses by the keys, sees every touch light up, and goes on t
 
   // Every touch of a crossing is a skip, and the pilot can't cross without being lifted.
   expect tab.texts(css("h2")) == ["All the way across!"] and twin.run.lifts() >= 3
-  expect tab.texts(css(".count")) == ["{seen}", "250", "{twin.run.lifts()}"]
+  (points, gates) = (twin.run.points(), twin.run.course.passed())
+  expect tab.texts(css(".count")) == ["{points}", "{gates}", "{seen}", "250", "{twin.run.lifts()}"]
   tab.click("Next lake")
   expect tab.texts(css(".lake.heron small")) == ["Crossed ✓"]
   expect tab.texts(css(`.lake[aria-pressed="true"] b`)) == ["Ferry Sound"]

@@ -34,11 +34,15 @@ pub fn pose_for(play: Play, screen: Screen, is_calm: Bool) -> Pose {
 
 // How much of the foot of the screen is left for the result.
 pub fn result_height(screen: Screen) -> F64 {
-  if screen.width <= 640.0 {
+  if screen.width >= 480.0 and screen.height <= 520.0 {
+    min(160.0, 0.7 * screen.height)
+  } else if screen.width <= 640.0 {
     // Here the card is stacked, and can be this tall however short the window is.
     min((0.55 * screen.height).clamp(220.0, 300.0), 0.7 * screen.height)
+  } else if screen.width <= 900.0 {
+    200.0
   } else {
-    min(170.0, 0.4 * screen.height)
+    170.0
   }
 }
 
