@@ -32,7 +32,7 @@ test "holding the nose down sinks the stone at its first touch, and it can be th
     and tab.texts(css(".count")) == ["0", "0", "0", "10", "0"]
   tab.press("space")
   wait(2s)
-  expect tab.texts(css(".score p")) == ["1 skip", "14 m of 250"]
+  expect tab.texts(css(".score p")) == ["1 skip", "14 m of 250", "0 points"]
 }
 
 test "giving up goes back to the beach with a fresh stone" {
@@ -41,7 +41,7 @@ test "giving up goes back to the beach with a fresh stone" {
   tab.click("Pause")
   tab.click("Give up")
   tab.click("Throw")
-  expect tab.texts(css(".score p")) == ["0 skips", "0 m of 250"]
+  expect tab.texts(css(".score p")) == ["0 skips", "0 m of 250", "0 points"]
 }
 
 // A second after the throw, the first touch is 10.2 m ahead of the camera, which is 4.3 m up. That

@@ -63,7 +63,7 @@ test "a run that's given up sets no record, however it's left" {
   tab = open_game()
   tab.click("Throw")
   wait(2s)
-  expect tab.texts(css(".score p")) == ["1 skip", "14 m of 250"]
+  expect tab.texts(css(".score p")) == ["1 skip", "14 m of 250", "0 points"]
   match way {
     "reload" => tab.reload()
     "close" => tab.close()

@@ -3,6 +3,16 @@
 .score strong { display: inline-block; font: 3.4rem / 1 var(--font-heading); animation: pop 0.3s ease-out }
 .score span { opacity: 0.8; font-weight: 400 }
 
+.badges { display: flex; gap: 0.1rem; margin-block: 0.2rem 0.4rem }
+.sign { flex: none; width: 1.15rem; height: 1.15rem; stroke: #081020; stroke-linecap: round; stroke-linejoin: round }
+.sign path { fill: none; stroke-width: 2 }
+.sign.ahead { scale: 0.55 }
+
+#callout b, #face { padding: 0.1rem 0.6rem; border-radius: 1rem; color: #081020; text-shadow: none; white-space: nowrap }
+#callout { height: 2rem }
+#callout b { display: inline-block; font-size: 1.15rem; animation: pop 0.3s ease-out }
+#face { position: absolute; left: 0; bottom: calc(100% + 0.6rem); padding-inline: 0.4rem; font-size: 0.8rem }
+
 @keyframes pop { from { scale: 1.3 } }
 
 .instruments {
@@ -58,5 +68,5 @@
 }
 
 @media (prefers-reduced-motion: reduce) {
-  .score strong { animation: none }
+  .score strong, #callout b { animation: none }
 }

@@ -4,6 +4,10 @@ import ./outlook { Outlook, advice_for, outlook_of }
 import ./rules/run { Run }
 import ./rules/touch { Touch }
 import ./rules/verdict { best_nose, steepest_edge, steepest_nose }
+import ./signs { Sign, badge_radius, sign_of }
+
+// A gate's outcome is called out for this much of the run's time.
+const callout_millis = 1000
 
 pub view Score(run: Run) {
   <div class="score">
@@ -12,7 +16,32 @@ pub view Score(run: Run) {
       if run.skips() == 1 { " skip" } else { " skips" }
     </p>
     <p id="meters">"{run.meters()} m" <span>" of {run.water.width.to_fixed(0)}"</span></p>
+    <p id="points">{run.points().with_noun("point", "points")}</p>
+    <div class="badges" role="group" aria-label="Gates">
+      for index in 0..run.course.gates.size { <Badge sign={sign_of(run.course, index)}/> }
+    </div>
+    <div id="callout" role="status"><Callout run={run}/></div>
   </div>
+}
+
+pub view Badge(sign: Sign) {
+  <svg class="sign {sign.name}" viewBox="-9 -9 18 18" role="img" aria-label={sign.word}>
+    <circle r={badge_radius} fill={sign.color}/>
+    <path d={sign.glyph}/>
+  </svg>
+}
+
+view Callout(run: Run) {
+  latest = run.course.decisions.last() else return
+
+  if run.millis < latest.millis + callout_millis {
+    index = run.course.decisions.size - 1
+    sign = sign_of(run.course, index)
+    <b style.background-color={sign.color}>
+      {sign.word}
+      if sign != :missed { " +{run.course.earnings()[index]}" }
+    </b>
+  }
 }
 
 pub view Instruments(run: Run) {
@@ -21,6 +50,9 @@ pub view Instruments(run: Run) {
   <div class="instruments">
     if @coming is some(touch) {
       <p id="advice" style.color={outlook_of(touch).color}>{advice_for(touch)}</p>
+      if touch.arrival.surface.is_face() {
+        <b id="face" style.background-color={Sign.carved.color}>"On a face"</b>
+      }
     } else if run.hop.obstacle == :boat {
       <p id="advice" style.color={Outlook.sink.color}>"Boat!"</p>
     }

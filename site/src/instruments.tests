@@ -1,5 +1,7 @@
-import test_tabs { css, wait }
+import test_tabs { BrowserTab, css, wait }
 import ./playing { dial, throw_stone }
+import ./rules/lake { Lake }
+import ./rules/pilots { fly }
 
 with test_tabs
 
@@ -7,13 +9,13 @@ test "the figures follow the stone through its first skip" {
   // Half a second of the run's time has passed, and the stone is 0.05 m below the hand.
   tab = throw_stone()
   wait(1s)
-  expect tab.texts(css(".score p")) == ["0 skips", "7 m of 250"]
+  expect tab.texts(css(".score p")) == ["0 skips", "7 m of 250", "0 points"]
   expect tab.texts(css(".gauge b")) == ["15.0 m/s", "100%"]
   expect dial(tab) == (19.0, 0.0) and tab.texts(css("#advice")) == ["Clean"]
 
   // It lands at 15.58 m/s and keeps 96.8% of that, and at 1 s it's 0.35 m up, at 14.8 m.
   wait(1s)
-  expect tab.texts(css(".score p")) == ["1 skip", "14 m of 250"]
+  expect tab.texts(css(".score p")) == ["1 skip", "14 m of 250", "0 points"]
   expect tab.texts(css(".gauge b")) == ["14.8 m/s", "98%"]
 }
 
@@ -53,4 +55,41 @@ test "the dial shows the angle to the wave that's coming, and not to the horizon
   // Left alone, the stone keeps its nose at about 19 degrees, and comes to a wake's face at 40 m.
   wait(5400ms)
   expect tab.texts(css("#advice")) == ["Wake lift"] and 8.0 < dial(tab).0 < 13.0
+}
+
+fn badges(tab: BrowserTab) -> List<Text> {
+  List.filled_by(
+    tab.count(css(".badges svg")),
+    i => tab.name_of(css(".badges svg:nth-child({i + 1})")),
+  )
+}
+
+test "each gate's outcome is called out, and stays beside the points" {
+  set_time_limit(120s)
+  tab = throw_stone()
+  wait(4s)
+  expect badges(tab) == ["Next", "Ahead", "Ahead", "Ahead", "Ahead"]
+  expect tab.texts(css("#points, #callout b")) == ["0 points"]
+  wait(400ms)
+  expect tab.texts(css("#points, #callout b")) == ["10 points", "Passed +10"]
+  wait(2s)
+  expect tab.texts(css("#points, #callout b")) == ["10 points"]
+  wait(6400ms)
+  expect tab.texts(css("#points, #callout b")) == ["10 points", "Missed"]
+  expect badges(tab) == ["Passed", "Missed", "Next", "Ahead", "Ahead"]
+}
+
+test "the player is told of a face just while the coming touch is on one" {
+  set_time_limit(120s)
+  tab = throw_stone()
+  touches = fly(Lake.heron.water, :idle).touches
+  var told = 0
+  for frame in 1..=90 {
+    wait(200ms)
+    coming = touches.first_where(it => it.arrival.millis > 100 * frame) else panic("it flies on")
+    expect tab.is_visible("On a face") == coming.arrival.surface.is_face()
+    told += tab.count(css("#face"))
+  }
+
+  expect 0 < told < 45
 }
