@@ -1,5 +1,9 @@
 // Helpers for the page tests.
-import test_tabs { BrowserTab, css, open_blank_tab, wait }
+import test_tabs { BrowserTab, TestColor, css, open_blank_tab, wait }
+import ./picture/camera { Camera, Point, Screen }
+import ./picture/overview { pose_for }
+import ./play { Play }
+import ./rules/tilt { Tilt }
 
 // Every frame has to be drawn, so the tests use few of them, in a small window.
 pub fn open_game(width: Int = 700, height: Int = 540) -> BrowserTab {
@@ -24,4 +28,32 @@ pub fn dial(tab: BrowserTab) -> (F64, F64) { (-dot(tab, "cy"), dot(tab, "cx")) }
 
 fn dot(tab: BrowserTab, name: Str) -> F64 {
   tab.attribute(css(".dial circle"), name)?.to_float() else panic("the dial has no dot")
+}
+
+// Moves the page and its twin on together, with no key held.
+pub fn pass_frames(edit twin: Play, frames: Int) {
+  for _ in 0..frames {
+    wait(200ms)
+    twin.advance(0.2, Tilt {})
+  }
+}
+
+pub fn camera_of(tab: BrowserTab, twin: Play) -> Camera {
+  box = tab.bounding_box(css("canvas"))
+  screen = Screen { width: box.width, height: box.height }
+  Camera(pose_for(twin, screen, false), screen)
+}
+
+pub fn color_at(tab: BrowserTab, point: Point?) -> TestColor {
+  at = point else panic("it's behind the camera")
+  tab.color_at(css("canvas"), at.x, at.y)
+}
+
+// How far the furthest of a pixel's red, green and blue is from a color such as "#ffcf5c".
+pub fn distance(pixel: TestColor, color: Str) -> Int {
+  hex = color[1..].parse_digits(16) else panic("a color is in hex")
+  max(
+    (pixel.r - (hex >> 16)).abs(),
+    max((pixel.g - ((hex >> 8) & 255)).abs(), (pixel.b - (hex & 255)).abs()),
+  )
 }

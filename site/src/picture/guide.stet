@@ -5,11 +5,14 @@ import ../rules/hop { Hop, Obstacle }
 import ../rules/run { Run }
 import ../rules/tilt { Tilt }
 import ../rules/touch { Arrival, Touch }
+import ../rules/vector { Vector }
 import ../rules/verdict { best_nose }
+import ../signs { Sign }
 import ./camera { Camera }
-import ./pen { Pen, fill_circle, trace_ring }
+import ./pen { Pen, fill_circle, trace_line, trace_ring }
 
 const marker_radius = 0.55
+const diamond_reach = 1.0
 const millis_between_dots = 36
 
 pub fn draw_guide(pen: Pen, camera: Camera, run: Run) {
@@ -23,7 +26,6 @@ pub fn draw_guide(pen: Pen, camera: Camera, run: Run) {
   pen.fill_style = color
   pen.begin_path()
   trace_ring(pen, camera, place, height, marker_radius)
-  stroke_boldly(pen, color)
   pen.global_alpha = 0.55
   pen.fill()
 
@@ -35,6 +37,31 @@ pub fn draw_guide(pen: Pen, camera: Camera, run: Run) {
   pen.global_alpha = 1
 }
 
+// This goes over the stone, which would otherwise hide the marker just before each touch.
+pub fn draw_marker_rim(pen: Pen, camera: Camera, run: Run) {
+  touch = run.forecast() else return
+  draw_rim(pen, camera, touch.arrival, outlook_of(touch))
+}
+
+// A spot on a wave's face has the diamond of a carved gate round it.
+fn draw_rim(pen: Pen, camera: Camera, arrival: Arrival, outlook: Outlook) {
+  (place, height) = (arrival.place, arrival.surface.height)
+  pen.begin_path()
+  trace_ring(pen, camera, place, height, marker_radius)
+  stroke_boldly(pen, outlook.color)
+  if not arrival.surface.is_face() { return }
+
+  pen.begin_path()
+  trace_line(pen, [0.0, 90.0, 180.0, 270.0, 0.0].map(turn => {
+    camera.project(
+      place + Vector.toward(arrival.motion.heading + turn) * diamond_reach,
+      height: height,
+    )
+  }))
+
+  stroke_boldly(pen, Sign.carved.color)
+}
+
 fn draw_next_hop(pen: Pen, camera: Camera, run: Run, hop: Hop, color: Str) {
   for millis in hop.arc.start + millis_between_dots..hop.end by millis_between_dots {
     dot = camera.project(hop.arc.place_at(millis), height: hop.arc.height_at(millis)) else continue
@@ -42,9 +69,7 @@ fn draw_next_hop(pen: Pen, camera: Camera, run: Run, hop: Hop, color: Str) {
   }
 
   arrival = hop.arrival(run.water, Tilt {})
-  pen.begin_path()
-  trace_ring(pen, camera, arrival.place, arrival.surface.height, marker_radius)
-  stroke_boldly(pen, best_outlook(hop.obstacle, arrival).color)
+  draw_rim(pen, camera, arrival, best_outlook(hop.obstacle, arrival))
 }
 
 // There's time to tip the stone before it gets there, so this supposes that it's tipped well.

@@ -4,7 +4,7 @@ import ../play { Play }
 import ./backdrop { Backdrop }
 import ./boats { draw_boats }
 import ./camera { Camera }
-import ./guide { draw_guide }
+import ./guide { draw_guide, draw_marker_rim }
 import ./palette { Palette }
 import ./pebble { draw_pebble, draw_shadow }
 import ./pen { Pen }
@@ -32,6 +32,7 @@ pub fn draw_scene(
       draw_shadow(pen, camera, play.run, below.height)
       if play.run.millis > 0 { draw_guide(pen, camera, play.run) }
       draw_pebble(pen, camera, palette, play.run, play.clock)
+      if play.run.millis > 0 { draw_marker_rim(pen, camera, play.run) }
     }
     some(:crossed | :came_back) => draw_pebble(pen, camera, palette, play.run, 0.0)
     some(:sank(_) | :hit_boat) => return
