@@ -65,6 +65,10 @@
 @media (max-height: 520px) {
   .instruments { left: 1rem; translate: none; gap: 0.2rem; padding-inline: 0.7rem }
   .gauge { width: 4.2rem }
+  .score { top: 0.5rem; left: 1rem }
+  .score p, #callout b { font-size: 0.95rem; line-height: 1.25 }
+  .score strong { font-size: 2rem }
+  .badges .sign { width: 0.95rem; height: 0.95rem }
 }
 
 @media (prefers-reduced-motion: reduce) {

@@ -82,7 +82,7 @@ test "each gate's outcome is called out, and stays beside the points" {
 test "the player is told of a face just while the coming touch is on one" {
   set_time_limit(120s)
   tab = throw_stone()
-  touches = fly(Lake.heron.water, :idle).touches
+  touches = fly(Lake.heron, :idle).touches
   var told = 0
   for frame in 1..=90 {
     wait(200ms)

@@ -9,7 +9,7 @@ import ../rules/vector { Vector }
 import ../rules/verdict { best_nose }
 import ../signs { Sign }
 import ./camera { Camera }
-import ./pen { Pen, fill_circle, trace_line, trace_ring }
+import ./pen { Pen, fill_circle, stroke_boldly, trace_line, trace_ring }
 
 const marker_radius = 0.55
 const diamond_reach = 1.0
@@ -82,14 +82,4 @@ fn best_outlook(obstacle: Obstacle, arrival: Arrival) -> Outlook {
       tilt: arrival.water_tilt() + Tilt { nose: best_nose },
     }))
   }
-}
-
-// A dark edge lets a gold ring show on a gold crest.
-fn stroke_boldly(pen: Pen, color: Str) {
-  pen.stroke_style = "rgb(8 16 32 / 0.5)"
-  pen.line_width = 5
-  pen.stroke()
-  pen.stroke_style = color
-  pen.line_width = 2.5
-  pen.stroke()
 }

@@ -1,12 +1,13 @@
-// The view at the end of a run, which pulls back until it holds every ring.
+// The view at the end of a run, which pulls back until it holds every ring and each gate reached.
 import ../play { Play }
 import ../rules/easing { ease }
 import ../rules/run { Run }
 import ../rules/vector { Vector }
 import ./camera { Camera, Pose, Screen }
+import ./gates { badge_reach }
 import ./splashes { reach_of }
 
-const margin = 18.0
+const margin = badge_reach + 2.0
 const toolbar_height = 56.0
 
 // How tall a ring has to look, as a share of its width. The nearest is kept rounder than the
@@ -51,7 +52,10 @@ fn highest_ring(screen: Screen) -> F64 {
   max(0.08 * screen.height, min(toolbar_height, 0.175 * screen.height))
 }
 
-fn lowest_ring(screen: Screen) -> F64 { 0.93 * (screen.height - result_height(screen)) }
+fn lowest_ring(screen: Screen) -> F64 {
+  room = screen.height - result_height(screen)
+  room - max(0.07 * room, min(badge_reach, 0.2 * room))
+}
 
 // Finds the lowest camera that sees it all. A wide screen looks at the trail from one side, and a
 // tall one looks down along it.
@@ -73,12 +77,15 @@ fn overview(run: Run, screen: Screen) -> Pose {
   }
 }
 
-// The corners of a square round each touch's rings, and where the stone stopped.
+// The corners of a square round each touch's rings, the buoys reached, and where the stone stopped.
 fn outline_of(run: Run) -> List<Vector> {
   corners = [(1.0, 1.0), (1.0, -1.0), (-1.0, 1.0), (-1.0, -1.0)]
-  [run.place()] + run.touches.flat_map(touch => {
-    corners.map(((x, y)) => touch.arrival.place + Vector { x, y } * reach_of(touch))
-  })
+  reached = run.course.gates[..run.course.decisions.size]
+  [run.place()]
+    + reached.flat_map(gate => [gate.left(), gate.right()])
+    + run.touches.flat_map(touch => {
+      corners.map(((x, y)) => touch.arrival.place + Vector { x, y } * reach_of(touch))
+    })
 }
 
 // Slides the camera back until the nearest place is just above the result, and then sideways.

@@ -1,6 +1,7 @@
 import ../rules/lake { Lake }
 import ../rules/pilots { Pilot, fly, push_toward }
 import ../rules/tilt { Tilt }
+import ./gates { badge_point }
 
 const screens = [(1280.0, 800.0), (390.0, 800.0), (800.0, 360.0), (2560.0, 1080.0), (320.0, 480.0)]
 
@@ -17,6 +18,16 @@ fn expect_rings_seen_from(pose: Pose, run: Run, screen: Screen) {
     }
   }
 
+  // A badge is 16 pixels wide.
+  for index, decision in run.course.decisions {
+    at = badge_point(camera, run.course.gates[index], decision) else panic("it's behind")
+    expect 8.0 <= at.x <= screen.width - 8.0 and at.y >= 8.0
+    if screen.height >= 320.0 {
+      expect at.y <= screen.height - result_height(screen) - 7.99
+      expect at.x < screen.width - 62.4 or at.y > 62.4
+    }
+  }
+
   expect_rings_open(camera, run)
 }
 
@@ -28,13 +39,13 @@ fn expect_every_ring_in_view(run: Run) {
 }
 
 test "the last view holds every ring of a long run" {
-  water = each(Lake.heron, Lake.ferry, Lake.long).water
-  expect_every_ring_in_view(fly(water, each(Pilot.idle, Pilot.hunting)))
+  lake = each(Lake.heron, Lake.ferry, Lake.long)
+  expect_every_ring_in_view(fly(lake, each(Pilot.idle, Pilot.hunting, Pilot.racing)))
 }
 
 test "the last view holds every ring of a run that dives, or curls round" {
   push = Tilt { nose: each(-1.0, 0.0, 0.3), edge: each(-0.5, -0.2, 0.0, 0.35, 1.0) }
-  var run = Run(Lake.heron.water)
+  var run = Run(Lake.heron.water, gates: Lake.heron.gates)
   while run.ending is none { run.tick(push) }
   expect_every_ring_in_view(run)
 }
@@ -55,7 +66,7 @@ test "the last view holds every ring of a run that turns, in each of the smaller
   (width, height) = each((320.0, 480.0), (360.0, 640.0), (568.0, 320.0), (640.0, 360.0))
   screen = Screen { width, height }
   for edge in -24..=24 by 3 {
-    var run = Run(Lake.heron.water)
+    var run = Run(Lake.heron.water, gates: Lake.heron.gates)
     while run.ending is none {
       run.tick(push_toward(run, Tilt { nose: 24.0, edge: F64(edge) }))
     }
@@ -65,7 +76,7 @@ test "the last view holds every ring of a run that turns, in each of the smaller
 }
 
 test "the rings are still rings on a small phone that's held sideways" {
-  (run, screen) = (fly(Lake.heron.water, :idle), Screen { width: 568.0, height: 320.0 })
+  (run, screen) = (fly(Lake.heron, :idle), Screen { width: 568.0, height: 320.0 })
   expect_rings_open(Camera(overview(run, screen), screen), run)
 }
 

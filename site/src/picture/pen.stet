@@ -35,6 +35,16 @@ pub fn fill_circle(pen: Pen, at: Point, radius: F64, color: Str) {
   pen.fill()
 }
 
+// A dark edge lets a gold ring show on a gold crest.
+pub fn stroke_boldly(pen: Pen, color: Str) {
+  pen.stroke_style = "rgb(8 16 32 / 0.5)"
+  pen.line_width = 5
+  pen.stroke()
+  pen.stroke_style = color
+  pen.line_width = 2.5
+  pen.stroke()
+}
+
 // A soft spot of color, which is `squash` times as tall as it's wide.
 pub fn glow(pen: Pen, at: Point, radius: F64, color: Color, opacity: F64, squash: F64 = 1.0) {
   fade = pen.create_radial_gradient(0, 0, 0, 0, 0, radius)

@@ -4,6 +4,7 @@ import ../play { Play }
 import ./backdrop { Backdrop }
 import ./boats { draw_boats }
 import ./camera { Camera }
+import ./gates { draw_gates }
 import ./guide { draw_guide, draw_marker_rim }
 import ./palette { Palette }
 import ./pebble { draw_pebble, draw_shadow }
@@ -25,6 +26,7 @@ pub fn draw_scene(
   draw_rings(pen, camera, palette, play)
   draw_replay(pen, camera, palette, play)
   draw_boats(pen, camera, palette, play.run.water, play.water_seconds())
+  draw_gates(pen, camera, play)
   draw_spray(pen, camera, palette, play)
   match play.run.ending {
     none => {

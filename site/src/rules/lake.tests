@@ -8,13 +8,13 @@ import ./verdict { judge }
 test "every lake can be crossed by steering for its wakes" {
   lake = each(Lake.heron, Lake.ferry, Lake.long)
   expect [30, 50, 110].any(millis => {
-    fly(lake.water, :hunting, reaction_millis: millis).ending == :crossed
+    fly(lake, :hunting, reaction_millis: millis).ending == :crossed
   })
 }
 
 test "a stone that goes straight makes a fair start, but never gets across" {
   lake = each(Lake.heron, Lake.ferry, Lake.long)
-  run = fly(lake.water, each(Pilot.idle, Pilot.level))
+  run = fly(lake, each(Pilot.idle, Pilot.level))
   expect run.skips() >= 10 and run.ending != :crossed
 }
 

@@ -1,16 +1,17 @@
 // Stand-ins for players. Like a person at a keyboard, each can only hold a key or let it go, and
 // changes its mind only now and then.
 import ./hop { to_seconds }
+import ./lake { Lake }
 import ./run { Run }
 import ./tilt { Tilt }
 import ./vector { Vector }
-import ./water { Water }
 
-// `level` keeps a good angle to the water and goes straight. `hunting` also steers for the wakes.
-pub type Pilot = idle | level | hunting
+// `level` keeps a good angle to the water and goes straight. `hunting` also steers for the wakes,
+// and `racing` for the gates.
+pub type Pilot = idle | level | hunting | racing
 
-pub fn fly(water: Water, pilot: Pilot, reaction_millis: Int = 70) -> Run {
-  var run = Run(water)
+pub fn fly(lake: Lake, pilot: Pilot, reaction_millis: Int = 70) -> Run {
+  var run = Run(lake.water, gates: lake.gates)
   while run.ending is none {
     push = pilot.push(run)
     for _ in 0..reaction_millis { run.tick(push) }
@@ -31,6 +32,9 @@ pub fn Pilot.push(self, run: Run) -> Tilt {
     :idle => return Tilt {}
     :level => 0.0
     :hunting => course_to_next_wake(run, coming.arrival.place)
+    :racing => run.course.next_gate()
+        .map(gate => (gate.middle + Vector { y: 6.0 } - coming.arrival.place).heading())
+      else 0.0
   }
 
   wanted = Tilt { nose: 21.0, edge: (course - run.heading()).clamp(-16.0, 16.0) }

@@ -119,7 +119,7 @@ test "over still water, no steering raises the stone's energy or spin" (leans: L
 }
 
 test "spin keeps falling to the very end of a long run" {
-  run = fly(each(Lake.heron, Lake.ferry, Lake.long).water, :hunting)
+  run = fly(each(Lake.heron, Lake.ferry, Lake.long), :hunting)
   spins = run.touches.map(touch => touch.arrival.motion.spin)
   for i in 1..spins.size { expect spins[i] < spins[i - 1] }
   expect spins[0] == 1.0 and run.spin() < 0.43
