@@ -64,6 +64,9 @@ pub fn Play.chase_pose(self) -> Pose {
   }
 }
 
+// How far the last view's colors have come in, from 0 during the run to 1 as the camera rises.
+pub fn Play.hindsight(self) -> F64 { ease(@seconds_since_end / 2.0) }
+
 // How long ago a touch was, in real seconds.
 pub fn Play.age_of(self, touch: Touch) -> F64 {
   to_seconds(@run.millis - touch.arrival.millis) / slow_motion + @seconds_since_end

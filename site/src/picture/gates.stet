@@ -1,7 +1,7 @@
 // The gates on the water, each in the color of its sign.
 import browser
-import ../play { Play }
 import ../rules/course { Decision, Gate }
+import ../rules/run { Run }
 import ../rules/vector { Vector }
 import ../signs { Sign, badge_radius, sign_of }
 import ./camera { Camera, Point }
@@ -15,16 +15,26 @@ const pole_height = 2.2
 const badge_gap = 12.0
 pub const badge_reach = badge_gap + badge_radius
 
-pub fn draw_gates(pen: Pen, camera: Camera, play: Play) {
-  course = play.run.course
-  shown = if play.run.ending is none { course.gates.size } else { course.decisions.size }
-  for index in reverse 0..shown {
-    (gate, sign) = (course.gates[index], sign_of(course, index))
-    if sign == :next { draw_poles(pen, camera, gate) }
+// Once the run is over, only the gates that it reached are shown.
+fn shown_count(run: Run) -> Int {
+  if run.ending is none { run.course.gates.size } else { run.course.decisions.size }
+}
+
+// A gate's line lies on the water, so the rings spread over it.
+pub fn draw_gate_lines(pen: Pen, camera: Camera, run: Run) {
+  for index, gate in run.course.gates[..shown_count(run)] {
+    sign = sign_of(run.course, index)
     if sign != :ahead {
       stroke_between(pen, camera.project(gate.left()), camera.project(gate.right()), sign)
     }
+  }
+}
 
+pub fn draw_gates(pen: Pen, camera: Camera, run: Run) {
+  course = run.course
+  for index in reverse 0..shown_count(run) {
+    (gate, sign) = (course.gates[index], sign_of(course, index))
+    if sign == :next { draw_poles(pen, camera, gate) }
     for place in [gate.left(), gate.right()] { draw_buoy(pen, camera, place, sign) }
     if course.decisions.get(index) is some(decision)
         and badge_point(camera, gate, decision) is some(at) {

@@ -9,6 +9,11 @@ pub fn Color.new(hex: Int) -> Color {
   Color { red: F64(hex >> 16), green: F64((hex >> 8) & 255), blue: F64(hex & 255) }
 }
 
+// Reads a color that's written like "#ffcf5c".
+pub fn Color.from_css(color: Str) -> Color {
+  Color(color[1..].parse_digits(16) else panic("a color is written in hex"))
+}
+
 pub fn Color.mix(self, other: Color, share: F64) -> Color { self + (other - self) * share }
 
 pub fn Color.css(self, opacity: F64 = 1.0) -> Text {
@@ -35,6 +40,13 @@ pub data Palette {
   depths: Color,
   foam: Color,
   has_stars: Bool = false,
+  // How much lighter the depths are in the last view.
+  afterglow: Color = Color(0),
+}
+
+// From above, water mirrors little of the sky, which would leave a night's last view black.
+pub fn Palette.in_hindsight(self, share: F64) -> Palette {
+  Palette { ..self, depths: @depths + @afterglow * share }
 }
 
 // Hills are paler the further off they are. `nearness` is from 0 to 1.
@@ -95,6 +107,7 @@ const moonrise = Palette {
   depths: Color(0x04101f),
   foam: Color(0xb4c4ea),
   has_stars: true,
+  afterglow: Color(0x1a2e48),
 }
 
 expect Color(0xff8000).mix(Color(0x0080ff), 0.2).css(opacity: 0.5) == "rgb(204 128 51 / 0.500)"

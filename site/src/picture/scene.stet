@@ -4,7 +4,7 @@ import ../play { Play }
 import ./backdrop { Backdrop }
 import ./boats { draw_boats }
 import ./camera { Camera }
-import ./gates { draw_gates }
+import ./gates { draw_gate_lines, draw_gates }
 import ./guide { draw_guide, draw_marker_rim }
 import ./palette { Palette }
 import ./pebble { draw_pebble, draw_shadow }
@@ -22,11 +22,12 @@ pub fn draw_scene(
   // Every frame has the rings, however the run has ended.
   claim draw_rings called
 
-  backdrop.draw(pen, camera, palette, play, detail)
+  backdrop.draw(pen, camera, palette.in_hindsight(play.hindsight()), play, detail)
+  draw_gate_lines(pen, camera, play.run)
   draw_rings(pen, camera, palette, play)
   draw_replay(pen, camera, palette, play)
   draw_boats(pen, camera, palette, play.run.water, play.water_seconds())
-  draw_gates(pen, camera, play)
+  draw_gates(pen, camera, play.run)
   draw_spray(pen, camera, palette, play)
   match play.run.ending {
     none => {

@@ -1,5 +1,6 @@
 // The rings and the spray that each touch leaves. Both are worked out from the touch's age alone.
 import browser
+import ../outlook { outlook_of }
 import ../play { Play }
 import ../rules/touch { Touch }
 import ../rules/vector { Vector }
@@ -45,9 +46,13 @@ fn draw_rings_of(pen: Pen, camera: Camera, palette: Palette, play: Play, index: 
   if depth < -reach { return }
 
   // Small rings get fine lines, or a string of them would merge into a stripe.
-  pen.line_width = (0.028 * reach * camera.focal_length / max(depth, 5.0)).clamp(0.55, 2.6)
+  size = reach * camera.focal_length / max(depth, 5.0)
+  pen.line_width = (0.028 * size + play.hindsight()).clamp(0.55, 2.6)
+
+  // In the last view, each touch has the color that its marker had, and its rings fade later.
+  color = color_of(touch, palette).mix(Color.from_css(outlook_of(touch).color), play.hindsight())
   for share in ring_shares(play.age_of(touch)) {
-    pen.stroke_style = color_of(touch, palette).css(0.9 * (1.0 - share * share))
+    pen.stroke_style = color.css(0.9 * (1.0 - share.pow(2.0 + 2.0 * play.hindsight())))
     pen.begin_path()
     trace_line(pen, ring(place, reach * share.pow(1.5)).map(rim => {
       if 0.0 < rim.y < play.run.water.width { camera.project(rim, height: height) } else { none }
