@@ -2,7 +2,7 @@
   position: absolute;
   right: 1rem;
   bottom: 1rem;
-  width: auto;
+  min-width: 6rem;
   height: min(46vh, 26rem);
   border-radius: 0.8rem;
   background: rgb(8 16 32 / 0.75);
@@ -10,7 +10,12 @@
   stroke-linecap: round;
   stroke-linejoin: round;
   pointer-events: none;
+  container-type: size;
+  overflow: hidden;
 }
+
+/* This keeps the stone a fifth of the way up the frame, until either shore is at its edge. */
+.chart svg { position: absolute; bottom: 0; width: 100%; height: auto; translate: 0 clamp(0px, var(--progress) - 20cqh, 100% - 100cqh) }
 
 .shore { stroke: #b9a184; stroke-width: 8 }
 .chop { fill: rgb(255 110 110 / 0.28); stroke: rgb(255 140 130 / 0.8); stroke-dasharray: 2 3 }
@@ -18,9 +23,12 @@
 .wake { stroke: #ffcf5c; stroke-width: 3 }
 .trail { stroke: rgb(255 255 255 / 0.7); stroke-width: 1.5 }
 .record { stroke: #9ff5d8; stroke-width: 1.2; stroke-dasharray: 4 4 }
+.gate { stroke-width: 1.4 }
+.halo { fill: rgb(8 16 32 / 0.6) }
+.buoy { stroke: #081020; stroke-width: 0.6 }
 .stone { fill: white }
 
 /* Where there's no room beside the instruments, the map goes above them. */
-@media (max-width: 640px), (max-width: 760px) and (min-height: 521px) {
-  .chart { right: 0.6rem; bottom: 7.6rem; height: 25vh }
+@media (max-width: 479px), (max-width: 760px) and (min-height: 521px) {
+  .chart { right: 0.6rem; bottom: 7.6rem; min-width: min(29vw, 8rem); height: 25vh }
 }

@@ -1,15 +1,29 @@
 // A map of the crossing, for planning further ahead than the eye can make out. One unit is a meter.
 import ./rules/boat { Boat, wake_length }
+import ./rules/course { Gate }
 import ./rules/run { Run }
 import ./rules/vector { Vector }
+import ./signs { Sign, sign_of }
 
 const half_width = 58.0
 
+// Where the whole lake would be too small to read, the map slides past behind its frame.
 pub view Chart(run: Run, seconds: F64, best_meters: Int) {
+  length = run.water.width + 16.0
+
+  <div
+    class="chart"
+    style.aspect-ratio="{2.0 * half_width / length}"
+    style.--progress="{(100.0 * (run.place().y + 8.0) / length).round_to(2)}%"
+  >
+    <WholeLake run={run} seconds={seconds} best_meters={best_meters}/>
+  </div>
+}
+
+view WholeLake(run: Run, seconds: F64, best_meters: Int) {
   width = run.water.width
 
   <svg
-    class="chart"
     viewBox="{-half_width} {-width - 8.0} {2.0 * half_width} {width + 16.0}"
     role="img"
     aria-label="Map of the crossing"
@@ -33,6 +47,9 @@ pub view Chart(run: Run, seconds: F64, best_meters: Int) {
       for index, boat in run.water.boats key index {
         <polyline class="wake" points={points(wake_outline(boat, seconds))}/>
       }
+      for index, gate in run.course.gates key index {
+        <GateMark gate={gate} sign={sign_of(run.course, index)}/>
+      }
       <polyline
         class="trail"
         points={points([Vector {}] + run.touches.map(touch => touch.arrival.place) + [run.place()])}
@@ -48,6 +65,18 @@ pub view Chart(run: Run, seconds: F64, best_meters: Int) {
       />
     </g>
   </svg>
+}
+
+view GateMark(gate: Gate, sign: Sign) {
+  <g class="gate {sign.name}" stroke={sign.color}>
+    if sign == :next {
+      <circle class="halo" cx={gate.middle.x} cy={gate.middle.y} r="9"/>
+    }
+    <polyline points={points([gate.left(), gate.right()])}/>
+    for index, buoy in [gate.left(), gate.right()] key index {
+      <circle class="buoy" cx={buoy.x} cy={buoy.y} r="2.3" fill={sign.color}/>
+    }
+  </g>
 }
 
 // The last few meters of a wake are too faint to be worth steering for.
