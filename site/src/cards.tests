@@ -72,7 +72,7 @@ test "a run that's given up sets no record, however it's left" {
 
   wait(1s)
   other = open_game()
-  expect other.stored(:local, "records") is none
+  expect other.stored(:local, "records") is none and other.stored(:local, "ghosts") is none
   expect other.texts(css(".lake.heron small")) == ["250 m across"]
 }
 

@@ -2,6 +2,7 @@
 import storage
 import ./controls
 import ./play { Play }
+import ./rules/ghosts { Ghosts, read_ghosts }
 import ./rules/lake { Lake }
 import ./rules/records { Best, Records }
 import ./sound
@@ -15,6 +16,9 @@ pub var play = Play(Lake.heron)
 
 live saved = storage.slot("records", Records())
 pub live records = @saved.value
+
+// These are saved apart from the records, so that a damaged ghost can't cost the player those.
+live saved_ghosts = storage.slot("ghosts", Ghosts(), from_text: read_ghosts)
 
 // What the last run had to beat.
 pub var best_before = Best {}
@@ -81,6 +85,7 @@ fn finish() {
   @phase = :over
   (name, run) = (@lake.name, copy @play.run)
   @best_before = @saved.change(it => it.add(name, run))
+  @saved_ghosts.change(it => it.add(name, run))
 }
 
 // A key that's let go in another window is never reported, and nobody is steering meanwhile.

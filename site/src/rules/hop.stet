@@ -1,5 +1,6 @@
 // The stone's arc from one touch to the next. Tipping the stone doesn't bend the arc, so where it
 // will come down is known from the moment that it leaves the water.
+import json { Json }
 import ./tilt { Tilt }
 import ./touch { Arrival, Motion }
 import ./vector { Vector }
@@ -17,6 +18,7 @@ pub type Obstacle = water | far_shore | near_shore | boat
 pub fn to_seconds(millis: Int) -> F64 { F64(millis) / 1000.0 }
 
 pub data Arc { start: Int, from: Vector, height: F64, motion: Motion }
+pub Arc is Json
 
 // The arc on which the stone leaves the spot where it arrived.
 pub fn Arc.after(arrival: Arrival, leaving: Motion) -> Arc {

@@ -4,6 +4,7 @@ import ./hop { Arc, Hop, to_seconds, touch_millis }
 import ./stone { Stone }
 import ./tilt { Tilt }
 import ./touch { Motion, Touch, energy, loss_outlasts_the_hop, skip_adds_no_spin }
+import ./trail { Trail }
 import ./vector { Vector }
 import ./verdict { Fault }
 import ./water { Water }
@@ -27,6 +28,7 @@ pub type Run {
   pub readonly touches: List<Touch>,
   pub readonly ending: Ending?,
   pub readonly course: Course,
+  pub readonly trail: Trail,
 }
   // No touch is counted twice: each begins after the one before it is over.
   claim every i in 1..@touches.size {
@@ -34,6 +36,8 @@ pub type Run {
   }
   // No millisecond of a hop is overlooked, and it's this run's own water that ends it.
   claim @hop.ends_at_first_obstacle(@water)
+  // The trail ends with the hop that the stone is on.
+  claim identical(@trail.arcs[@trail.arcs.size - 1], @hop.arc)
   // Every touch is a skip, but for the last of a run that sank.
   claim every i, touch in @touches {
     touch.is_skip() == not (@ending is some(:sank(_)) and i == @touches.size - 1)
@@ -71,6 +75,7 @@ pub fn Run.new(water: Water, gates: [Gate] = []) -> Run {
     touches: [],
     ending: none,
     course: Course(gates),
+    trail: Trail(throw),
   }
 }
 
@@ -132,6 +137,12 @@ pub fn Run.tick(edit self, push: Tilt) {
     @course.follows(old @course, (old @hop).arc.place_at(@millis), @millis, is_from_face)
   }
 
+  // The trail gives the arc that the stone is on now, and goes on giving each earlier moment's.
+  claim if @millis >= 0 { identical(@trail.arc_at(@millis), @hop.arc) }
+  claim every moment in 0..=old @millis {
+    identical(@trail.arc_at(moment), (old @trail).arc_at(moment))
+  }
+
   // A run that's over stays as it is.
   claim if old @ending is not none { identical(self, old self) }
 
@@ -157,6 +168,7 @@ pub fn Run.tick(edit self, push: Tilt) {
         :sank(fault) => @ending = :sank(fault)
         :skipped(leaving) => {
           @hop = Hop.after(touch.arrival, leaving, @water)
+          @trail.add(@hop.arc)
           @stone.jolt(leaving.spin, touch.arrival.surface.chop)
         }
       }

@@ -1,4 +1,5 @@
 // What one touch of the water does to the stone.
+import json { Json }
 import ./surface { Surface }
 import ./tilt { Tilt }
 import ./vector { Vector }
@@ -15,6 +16,7 @@ pub type Share = F64 where 0.0 <= it <= 1.0
 
 // `speed` is along the path, which rises at `climb` degrees. `spin` is a share of the throw's.
 pub data Motion { speed: Speed, heading: F64, climb: F64, spin: Share }
+pub Motion is Json
 
 // In joules for each kilogram. A touch leaves the stone at the height at which it arrived, so this
 // needn't count height.

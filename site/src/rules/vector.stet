@@ -1,7 +1,10 @@
+import json { Json }
+
 // A place or a direction on the reservoir, in meters. From the throw, y points straight across to
 // the far shore, and x points to the right.
 pub data Vector { x: F64 = 0.0, y: F64 = 0.0 }
 pub Vector is vector
+pub Vector is Json
 
 // A heading is in degrees, clockwise from straight across.
 pub fn Vector.toward(heading: F64) -> Vector {
