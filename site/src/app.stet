@@ -27,6 +27,7 @@ view Page() {
       <Chart
         run={game.play.run}
         seconds={game.play.water_seconds()}
+        ghost={game.play.ghost_spot().map(((place, _)) => place)}
         best_meters={game.records.best_on(game.lake.name).meters}
       />
     }

@@ -26,6 +26,7 @@
 .gate { stroke-width: 1.4 }
 .halo { fill: rgb(8 16 32 / 0.6) }
 .buoy { stroke: #081020; stroke-width: 0.6 }
+.ghost-stone { fill: rgb(255 255 255 / 0.3); stroke: rgb(255 255 255 / 0.65) }
 .stone { fill: white }
 
 /* Where there's no room beside the instruments, the map goes above them. */

@@ -8,7 +8,7 @@ import ./signs { Sign, sign_of }
 const half_width = 58.0
 
 // Where the whole lake would be too small to read, the map slides past behind its frame.
-pub view Chart(run: Run, seconds: F64, best_meters: Int) {
+pub view Chart(run: Run, seconds: F64, ghost: Vector?, best_meters: Int) {
   length = run.water.width + 16.0
 
   <div
@@ -16,11 +16,11 @@ pub view Chart(run: Run, seconds: F64, best_meters: Int) {
     style.aspect-ratio="{2.0 * half_width / length}"
     style.--progress="{(100.0 * (run.place().y + 8.0) / length).round_to(2)}%"
   >
-    <WholeLake run={run} seconds={seconds} best_meters={best_meters}/>
+    <WholeLake run={run} seconds={seconds} ghost={ghost} best_meters={best_meters}/>
   </div>
 }
 
-view WholeLake(run: Run, seconds: F64, best_meters: Int) {
+view WholeLake(run: Run, seconds: F64, ghost: Vector?, best_meters: Int) {
   width = run.water.width
 
   <svg
@@ -55,9 +55,16 @@ view WholeLake(run: Run, seconds: F64, best_meters: Int) {
         points={points([Vector {}] + run.touches.map(touch => touch.arrival.place) + [run.place()])}
       />
 
-      // A stone that strays off the map is held at its edge, still pointing the way that it's
-      // going.
-      x = run.place().x.clamp(6.0 - half_width, half_width - 6.0)
+      if ghost is some(place) {
+        <circle
+          class="ghost-stone"
+          cx={on_map(place.x).round_to(1)}
+          cy={place.y.round_to(1)}
+          r="4"
+        />
+      }
+
+      x = on_map(run.place().x)
       <path
         class="stone"
         d="M0 7L5 -5L0 -2L-5 -5Z"
@@ -66,6 +73,9 @@ view WholeLake(run: Run, seconds: F64, best_meters: Int) {
     </g>
   </svg>
 }
+
+// A stone that strays off the map is held at its edge.
+fn on_map(x: F64) -> F64 { x.clamp(6.0 - half_width, half_width - 6.0) }
 
 view GateMark(gate: Gate, sign: Sign) {
   <g class="gate {sign.name}" stroke={sign.color}>

@@ -36,6 +36,7 @@ pub fn go_to_beach(chosen: Lake) {
 pub fn throw() {
   sound.wake()
   if @phase != :ready { go_to_beach(@lake) }
+  if @saved_ghosts.value.on(@lake.name) is some(ghost) { @play.chase(ghost) }
   @phase = :flying
 }
 

@@ -1,6 +1,7 @@
 // A run as it's watched: in slow motion, with a camera that follows the stone.
 import ./picture/camera { Pose }
 import ./rules/easing { ease }
+import ./rules/ghosts { Ghost }
 import ./rules/hop { to_seconds }
 import ./rules/lake { Lake }
 import ./rules/run { Run }
@@ -16,6 +17,9 @@ pub type Play {
   // Real seconds since the stone was picked up, and since it stopped.
   pub readonly clock: F64 = 0.0,
   pub readonly seconds_since_end: F64 = 0.0,
+  ghost: Ghost? = none,
+  // This keeps the run's time, and goes on after it has ended, since the ghost may fly for longer.
+  millis_since_throw: Int = 0,
   // The part of a millisecond that's left over from the last frame.
   spare_millis: F64 = 0.0,
   // The camera takes a moment to catch up with these two.
@@ -31,17 +35,27 @@ pub fn Play.new(lake: Lake) -> Play {
 // Lets time pass before the throw.
 pub fn Play.wait(edit self, seconds: F64) { @clock += seconds }
 
+pub fn Play.chase(edit self, ghost: Ghost) { @ghost = ghost }
+
+// The ghost's place and height, for as long as it flies.
+pub fn Play.ghost_spot(self) -> (Vector, F64)? {
+  arc = try @ghost?.arc_at(@millis_since_throw)
+  (arc.place_at(@millis_since_throw), arc.height_at(@millis_since_throw))
+}
+
 pub fn Play.advance(edit self, seconds: F64, push: Tilt) {
   @clock += seconds
-  if @run.ending is not none {
-    @seconds_since_end += seconds
-    return
-  }
-
+  was_over = @run.ending is not none
   @spare_millis += 1000.0 * slow_motion * seconds
   while @spare_millis >= 1.0 {
     @run.tick(push)
+    @millis_since_throw += 1
     @spare_millis -= 1.0
+  }
+
+  if was_over {
+    @seconds_since_end += seconds
+    return
   }
 
   @followed_heading += (@run.heading() - @followed_heading) * (1.0 - (-3.5 * seconds).exp())

@@ -1,6 +1,6 @@
 import ./picture/camera { Camera, Screen }
 import ./rules/lake { Lake }
-import ./rules/pilots { Pilot }
+import ./rules/pilots { Pilot, fly }
 
 fn played(frames_a_second: Int) -> Run {
   var play = Play(Lake.heron)
@@ -20,4 +20,21 @@ test "the camera keeps the stone on the screen" {
     stone = Camera(play.chase_pose(), screen).project(play.run.place(), height: play.run.height())
     expect stone is some(at) and 0.35 < at.y / screen.height < 0.85
   }
+}
+
+test "the ghost keeps its own time to its own end, and changes nothing in the run beside it" {
+  push = Tilt { edge: each(0.0, 0.1, 1.0) }
+  var play = Play(Lake.heron), alone = Play(Lake.heron), best = Play(Lake.heron)
+  play.chase(Ghost(fly(Lake.heron, :idle)))
+  while best.run.ending is none {
+    play.advance(0.002, push)
+    alone.advance(0.002, push)
+    best.advance(0.002, Tilt {})
+    expect play.ghost_spot() == (best.run.place(), best.run.height())
+  }
+
+  expect play.ghost_spot() is some((place, _)) and place.y.floor() == 143.0
+  expect play.run == alone.run
+  play.advance(0.002, push)
+  expect play.ghost_spot() is none
 }

@@ -2,6 +2,7 @@
 import browser
 import math { tau }
 import ../rules/run { Run }
+import ../rules/stone { resting_tilt }
 import ../rules/tilt { Tilt }
 import ../rules/vector { Vector }
 import ./camera { Camera, Point }
@@ -39,6 +40,23 @@ pub fn draw_pebble(pen: Pen, camera: Camera, palette: Palette, run: Run, idle_tu
   }
 
   draw_markings(pen, camera, palette, pebble)
+}
+
+// The water shows through a ghost, and its glow lets it be seen from far off.
+pub fn draw_ghost(pen: Pen, camera: Camera, palette: Palette, place: Vector, height: F64) {
+  pebble = Pebble {
+    place,
+    height: height + 0.08,
+    ahead: camera.ahead,
+    tilt: resting_tilt,
+    turn: 0.0,
+  }
+
+  at = camera.project(place, height: pebble.height) else return
+  glow(pen, at, max(1.5 * radius * at.scale, 8.0), palette.light, 0.3, squash: 0.7)
+  for level in [-1.0, 1.0] {
+    fill_shape(pen, pebble.outline(camera, 0.95, level), palette.light.css(0.2))
+  }
 }
 
 pub fn draw_shadow(pen: Pen, camera: Camera, run: Run, water_height: F64) {

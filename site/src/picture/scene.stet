@@ -7,7 +7,7 @@ import ./camera { Camera }
 import ./gates { draw_gate_lines, draw_gates }
 import ./guide { draw_guide, draw_marker_rim }
 import ./palette { Palette }
-import ./pebble { draw_pebble, draw_shadow }
+import ./pebble { draw_ghost, draw_pebble, draw_shadow }
 import ./pen { Pen }
 import ./splashes { draw_replay, draw_rings, draw_spray }
 
@@ -29,6 +29,7 @@ pub fn draw_scene(
   draw_boats(pen, camera, palette, play.run.water, play.water_seconds())
   draw_gates(pen, camera, play.run)
   draw_spray(pen, camera, palette, play)
+  if play.ghost_spot() is some((place, height)) { draw_ghost(pen, camera, palette, place, height) }
   match play.run.ending {
     none => {
       below = play.run.water.surface_at(play.run.place(), play.water_seconds())
