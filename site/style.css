@@ -14,3 +14,8 @@ canvas { position: absolute; inset: 0; width: 100%; height: 100%; max-width: non
 /* This keeps white words readable against a morning sky. */
 main.ferry::after { content: ""; position: absolute; inset: 0 0 auto; height: 24vh; background: linear-gradient(rgb(10 20 50 / 0.35), transparent); pointer-events: none }
 main > :not(canvas) { z-index: 1 }
+
+/* The only dialog is the legend. */
+dialog { width: min(38rem, 100vw - 1rem); max-width: none; max-height: calc(100dvh - 1rem); padding: 1rem; background: #0c1626; font-size: clamp(0.78rem, 3vh, 0.9rem); line-height: 1.3 }
+dialog ul { display: grid; grid-template-columns: repeat(auto-fit, minmax(14rem, 1fr)); gap: 0.35rem 1rem; margin: 0; padding: 0 }
+dialog li { display: flex; align-items: center; gap: 0.6rem; margin: 0 }

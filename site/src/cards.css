@@ -36,6 +36,7 @@ button.primary { font-weight: 700 }
 
 .welcome { max-width: 64rem; grid-template-columns: 1fr min(26rem, 52%); align-items: center; gap: 0.7rem 1.6rem }
 .welcome .how { grid-row: span 2 }
+.start { display: grid; grid-template-columns: 1fr auto; gap: 0.6rem }
 
 .lakes { display: grid; grid-template-columns: repeat(3, 1fr); gap: 0.5rem }
 .lake { --sky: 1.15rem; display: grid; gap: 0; align-content: start; justify-items: center; padding: calc(var(--sky) + 0.3rem) 0.2rem 0.4rem; border-radius: 0.6rem; color: white; line-height: 1.25; text-align: center; opacity: 0.75 }

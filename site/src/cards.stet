@@ -1,5 +1,6 @@
 // What's shown over the lake before a run, during a pause, and afterward.
 import ./game
+import ./legend { Legend }
 import ./rules/lake { Lake }
 import ./rules/run { Ending, Run }
 
@@ -13,7 +14,10 @@ pub view Welcome() {
     <div class="lakes" role="group" aria-label="Lake">
       for lake in Lake.all { <LakeButton lake={lake}/> }
     </div>
-    <button class="primary" autofocus on.click={game.throw()}>"Throw"</button>
+    <div class="start">
+      <button class="primary" autofocus on.click={game.throw()}>"Throw"</button>
+      <LegendButton/>
+    </div>
   </section>
 }
 
@@ -61,6 +65,13 @@ view HowToPlay() {
   </ul>
 }
 
+view LegendButton() {
+  var is_open = false
+
+  <button on.click={@is_open = true}>"How it works"</button>
+  if @is_open { <Legend on.close={@is_open = false}/> }
+}
+
 pub view Paused() {
   <section class="panel paused">
     <h2>"Paused"</h2>
@@ -68,6 +79,7 @@ pub view Paused() {
     <div class="row">
       <button class="primary" autofocus on.click={game.resume()}>"Resume"</button>
       <button on.click={game.go_to_beach(game.lake)}>"Give up"</button>
+      <LegendButton/>
     </div>
   </section>
 }

@@ -6,6 +6,7 @@
   height: min(46vh, 26rem);
   border-radius: 0.8rem;
   background: rgb(8 16 32 / 0.75);
+  box-shadow: 0 0 0 1px rgb(255 255 255 / 0.14);
   fill: none;
   stroke-linecap: round;
   stroke-linejoin: round;
@@ -33,3 +34,5 @@
 @media (max-width: 479px), (max-width: 760px) and (min-height: 521px) {
   .chart { right: 0.6rem; bottom: 7.6rem; min-width: min(29vw, 8rem); height: 25vh }
 }
+
+.key { flex: none; width: 1.15rem; height: 1.15rem; fill: none }

@@ -100,3 +100,25 @@ fn wake_outline(boat: Boat, seconds: F64) -> List<Vector> {
 fn points(places: [Vector]) -> Text {
   places.map(place => "{place.x.to_fixed(1)},{place.y.to_fixed(1)}").join(" ")
 }
+
+pub view MapKey() {
+  <ul>
+    <li>
+      <Key><circle class="swell" r="8"/></Key>
+      "A swell has smooth faces to ramp, bank and carve from."
+    </li>
+    <li>
+      <Key><path class="wake" d="M-7 -5L7 0L-7 5"/></Key>
+      "A boat's wake has faces too, and adds speed."
+    </li>
+    <li><Key><circle class="chop" r="8"/></Key>"Chop drains speed and spin."</li>
+    <li><Key><circle class="halo" r="8" stroke="white"/></Key>"A ring marks the next gate."</li>
+    <li><Key><path class="stone" d="M0 -7L5 5L0 2L-5 5Z"/></Key>"The arrow is your stone."</li>
+    <li><Key><circle class="ghost-stone" r="5"/></Key>"The ghost flies your best run."</li>
+    <li><Key><path class="record" d="M-9 0H9"/></Key>"Dashes mark your best distance."</li>
+  </ul>
+}
+
+view Key(children: view()) {
+  <svg class="key" viewBox="-9 -9 18 18" aria-hidden="true">children()</svg>
+}

@@ -82,7 +82,7 @@ view Gauge(label: Str, reading: Str, share: F64, is_low: Bool) {
 
 // The dot is the stone's angle to the water where it will land, and moves the way that the keys
 // point. A dot outside the box sinks the stone. One unit is one degree.
-view Dial(coming: Touch?) {
+pub view Dial(coming: Touch?) {
   <svg class="dial" viewBox="-50 -55 100 65" role="img" aria-label="Angle to the water">
     <rect
       x={-steepest_edge}

@@ -92,3 +92,11 @@ test "the result fits any window, and leaves the sound button clear" {
   wait(4s)
   expect_apart_in_any_window(tab, [".toolbar", ".result"])
 }
+
+test "the pause card fits the smallest windows" {
+  (width, height) = each((568, 320), (480, 320), (641, 320), (320, 480))
+  tab = open_game(width: width, height: height)
+  for button in ["Throw", "Pause"] { tab.click(button) }
+  expect tab.bounding_box(css(".paused")).y >= 0.0
+    and not tab.overflows_horizontally(css(".paused"))
+}

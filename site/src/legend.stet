@@ -1,0 +1,39 @@
+// Explains the gates, the map and the dial.
+import widgets/dialog
+import ./chart { MapKey }
+import ./instruments { Badge, Dial }
+
+pub view Legend(on.close) {
+  // The Escape that closes this shouldn't also end a pause.
+  <dialog.Dialog
+    aria-label="The gates, the map and the dial"
+    on.close={on.close()}
+    on.keydown={event.stop_propagation()}
+  >
+    <button class="small" on.click={on.close()}>"Close"</button>
+    <AboutGates/>
+    <h3>"The map"</h3>
+    <MapKey/>
+    <h3>"The dial"</h3>
+    <div class="about-dial">
+      <Dial coming={none}/>
+      <span>
+        "Its dot is the stone's angle to the water at the marker. "
+        "Keep it near the cross. Outside the box, the stone sinks."
+      </span>
+    </div>
+  </dialog.Dialog>
+}
+
+view AboutGates() {
+  <h3>"Gates"</h3>
+  <ul>
+    <li><Badge sign={:next}/>"Steer between the white buoys. The far shore adds 50 points."</li>
+    <li><Badge sign={:passed}/>"Gates passed in a row earn 10, 20, 30 and so on."</li>
+    <li>
+      <Badge sign={:carved}/>
+      "Hop through from a wave's face to carve, for double. A diamond marks a face."
+    </li>
+    <li><Badge sign={:missed}/>"A miss restarts the row."</li>
+  </ul>
+}
