@@ -1,5 +1,5 @@
 import test_tabs { BrowserTab, css, wait }
-import ./playing { dial, throw_stone }
+import ./playing { dial, open_game, throw_stone }
 import ./rules/lake { Lake }
 import ./rules/pilots { fly }
 
@@ -77,6 +77,20 @@ test "each gate's outcome is called out, and stays beside the points" {
   wait(6400ms)
   expect tab.texts(css("#points, #callout b")) == ["10 points", "Missed"]
   expect badges(tab) == ["Passed", "Missed", "Next", "Ahead", "Ahead"]
+}
+
+test "a gate that's reached from a wake's face is called out as carved" {
+  set_time_limit(120s)
+  tab = open_game()
+  for button in [css(".lake.long"), "Throw"] { tab.click(button) }
+  tab.key_down("right")
+  wait(1200ms)
+  tab.key_up("right")
+  wait(6800ms)
+  expect tab.texts(css("#points, #face")) == ["0 points", "On a face"]
+  wait(1s)
+  expect tab.texts(css("#points, #callout b")) == ["20 points", "Carved +20"]
+  expect badges(tab)[..2] == ["Carved", "Next"] and tab.count(css(".gate.carved")) == 1
 }
 
 test "the player is told of a face just while the coming touch is on one" {
