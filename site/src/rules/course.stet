@@ -120,7 +120,9 @@ pub fn Course.earnings(self) -> List<Int> {
   claim result.size == @decisions.size and result.sum() == earned(@decisions, @decisions.size)
 
   var earnings = List<Int>(), in_a_row = 0
-  for decision in @decisions {
+  for index, decision in @decisions {
+    invariant in_a_row == row(@decisions, index) and earnings.sum() == earned(@decisions, index)
+
     in_a_row = if decision.passage == :missed { 0 } else { in_a_row + 1 }
     earnings.push(if decision.passage == :carved { 20 * in_a_row } else { 10 * in_a_row })
   }

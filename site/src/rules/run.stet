@@ -116,6 +116,11 @@ pub fn Run.tick(edit self, push: Tilt) {
   // Only a touch changes the stone's arc, so steering can't give it speed or spin.
   claim if not meets_water { identical(@hop, old @hop) }
 
+  // The hop after a skip comes from that touch and the water alone.
+  claim if meets_water and @touches.last() is some(touch) and touch.outcome is :skipped(leaving) {
+    identical(@hop, Hop.after(touch.arrival, leaving, @water))
+  }
+
   // Spin never comes back.
   claim @spin() <= (old self).spin()
 
@@ -176,6 +181,19 @@ pub fn Run.tick(edit self, push: Tilt) {
       @touches.push(touch)
     }
   }
+}
+
+// Give a run any other gates, decided in any way, and a tick does just the same to all the rest.
+pub fn gates_change_no_flight(take run: Run, course: Course, push: Tilt) -> ProofOnly<Bool> {
+  claim result
+
+  var other = Run { ..run, course }
+  run.tick(push)
+  other.tick(push)
+  prove identical(run.touches, other.touches)
+  prove identical(run.hop, other.hop)
+  prove identical(run.stone, other.stone)
+  proof_only(identical(other, Run { ..run, course: other.course }))
 }
 
 // The touch that's coming, if the stone kept its present tilt. It's none if the run is over, or
