@@ -48,10 +48,16 @@ pub fn read_ghosts(text: Str) -> Ghosts? {
   unread = try json.try_decode<Unread>(text)
   var ghosts = Ghosts()
   for lake, saved in unread.lakes {
-    ghosts.lakes[lake] = saved.decode<Ghost>() catch _ { continue }
+    ghost = saved.decode<Ghost>() catch _ { continue }
+    if ghost.trail.arcs.all(can_be_flown) { ghosts.lakes[lake] = ghost }
   }
 
   ghosts
+}
+
+// A damaged arc's numbers can be so large that they overflow, and the canvas won't draw that.
+fn can_be_flown(arc: Arc) -> Bool {
+  (arc.place_at(arc.start).length() + arc.height_at(arc.start).powi(2)).is_finite()
 }
 
 pub fn Ghosts.on(self, lake: Str) -> read Ghost? { @lakes.get(lake) }

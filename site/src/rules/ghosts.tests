@@ -109,6 +109,9 @@ test "an unreadable ghost is dropped, and another lake's is kept" {
     good.replace(`"start":0,`, `"start":5,`),
     good.replace(`"start":731,`, `"start":-9,`),
     good.replace(`"speed":15`, `"speed":-15`),
+    good.replace(`"heading":0,`, `"heading":1.7e308,`),
+    good.replace(`"x":0,`, `"x":1.7e308,`),
+    good.replace(`"height":0.9`, `"height":-1.7e308`),
   )
   ghosts =
     read_ghosts(`{"lakes":{"heron":` + bad + `,"long":` + good + "}}") else panic("it's JSON")
