@@ -105,6 +105,7 @@ dd { margin: 0 }
 }
 
 @media (max-width: 420px) {
+  .result { padding-inline: 0.6rem }
   .lake { padding-inline: 0 }
   .lake b { font-size: min(0.92rem, 3.8vw) }
   .lake small, .lake .points, .best, .total { font-size: 0.72rem }

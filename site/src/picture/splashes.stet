@@ -47,7 +47,7 @@ fn draw_rings_of(pen: Pen, camera: Camera, palette: Palette, play: Play, index: 
 
   // Small rings get fine lines, or a string of them would merge into a stripe.
   size = reach * camera.focal_length / max(depth, 5.0)
-  pen.line_width = (0.028 * size + play.hindsight()).clamp(0.55, 2.6)
+  pen.line_width = (0.028 * size + play.hindsight() * min(0.07 * size, 1.0)).clamp(0.55, 2.6)
 
   // In the last view, each touch has the color that its marker had, and its rings fade later.
   color = color_of(touch, palette).mix(Color.from_css(outlook_of(touch).color), play.hindsight())
