@@ -1,8 +1,8 @@
 # Steering a Skipping Stone
 
 A game on a 2D canvas. The stone is thrown for you. Tip it between skips, take speed from the wakes
-of boats, and carve across one of three reservoirs. At the end the camera rises over all its rings,
-and they play the run back as a tune.
+of boats, and carve through the gates of three reservoirs, against the ghost of your best run. At the
+end the camera rises over all its rings, and they play the run back as a tune.
 
     stet run --watch    # serves it at http://127.0.0.1:8080
     stet test           # needs Node 22.15 or later and Chromium, and takes a few minutes
@@ -21,7 +21,12 @@ It's written in Stet, whose pages are experimental. It has only been tried in Ch
 
 The marker on the water is where the stone will touch. It's green for a clean skip, gold for a lift,
 orange for a rough skip and red for a sinking. The dots show the hop after that. The dial shows the
-stone's angle to the water at the marker, so keep its dot near the cross.
+stone's angle to the water at the marker, so keep its dot near the cross. A violet diamond round the
+marker means that the touch is on a wave's face.
+
+The next gate has white poles on the water, and a ring on the map. In a small window the map shows the
+water ahead, and slides as the stone goes. "How it works", on the first card and in a pause, explains
+the gates, the map and the dial.
 
 - A wave's face is a ramp, or a banked turn if you meet it at a slant. Tip the stone to match it.
 - A touch lasts 60 ms. If a wave rises into the stone's path in that time, the stone rides up it, and
@@ -109,8 +114,9 @@ them. Those formulas are only tested.
 - Only tested: that this code puts them on the canvas, which is read back for every touch of a
   sinking, a crossing and a run that hit a boat.
 - Only tested: that the camera comes to hold them all, clear of the sound button, and from high enough
-  that each looks like a ring. That the card doesn't cover them is tried in seven windows, down to 320
-  pixels wide or high.
+  that each looks like a ring. That the card doesn't cover them is tried in over 100 windows, down to
+  320 pixels wide or high, with one ending's words.
+- Only tested: the rings' colors, and that the gates reached are in view with their outcomes.
 
 **Records are kept for runs that end.**
 - Proved: adding a run that has ended leaves the better of it and the old record, and leaves the other
@@ -118,6 +124,26 @@ them. Those formulas are only tested.
   button can write to Stet's storage.
 - Only tested: that the page adds the run that was played, under its own lake, and saves nothing when
   it's given up, reloaded or closed.
+
+**Each gate is decided at most once, by where the stone really was, and earns exactly its points.**
+- Proved: a gate is decided in the first millisecond that the stone is on or beyond its line, even
+  the run's last, and never again. It's passed just when the stone is then within 3 m of its middle,
+  and carved just when the touch that began that hop also counted as a face.
+- Proved: the points are 10 × n for the nth gate in a row, doubled if it's carved, and 50 for crossing.
+- Only tested: which water counts as a face, that each lake has the right gates, and the count of
+  gates passed.
+
+**The ghost flies the very path of the lake's best run, and only a better finished run replaces it.**
+- Proved: a run's trail gives the arc that the stone was on in each millisecond, ride-ups included. A
+  ghost has that run's trail, and gives those arcs until the run's end and none after.
+- Proved: adding a run makes it the ghost just when it has ended and beats any that's there, and
+  leaves the other lakes' alone.
+- Only tested: that a ghost is the same after a reload, that an unreadable one is dropped, and that
+  the page shows the right lake's ghost at the right moment, with no rings.
+
+**Neither gates nor ghost change how the stone flies.**
+- Proved: with any other gates, decided in any way, each millisecond of a run goes just the same.
+- Only tested: that a run goes the same beside a ghost. The rules of flight are never given one.
 
 It's also proved that the coming touch is forecast at the place, and with the water and speed, that it
 will have, and counts as a sinking just when its present tilt would sink it. What reaches the screen
@@ -129,11 +155,12 @@ it.
 
 In site/src:
 
-- rules/ is the physics, the lakes and the records, with no vars or views. Start at run.stet.
+- rules/ is the physics, the lakes, the gates, the records and the ghosts, with no vars or views. Start
+  at run.stet.
 - picture/ draws the canvas. shading.stet works out the water a pixel at a time, as Wasm, from the
   same surface that the stone meets. The finest ripples and the distant headlands are just for show.
 - game.stet has the state, stage.stet the frame loop, and app.stet the page.
 
-The page uses Stet's look and icons. It leaves out widgets/dialog, because the cards shouldn't dim
-the lake or shut out the sound button and the steering keys, and widgets/shortcuts, because steering
-needs keys that are held and not pressed.
+The page uses Stet's look and icons, and widgets/dialog for "How it works". The cards don't use that,
+because they shouldn't dim the lake or shut out the sound button and the steering keys. The page leaves
+out widgets/shortcuts, because steering needs keys that are held and not pressed.
