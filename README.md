@@ -10,6 +10,14 @@ end the camera rises over all its rings, and they play the run back as a tune.
 
 It's written in Stet, whose pages are experimental. It has only been tried in Chromium.
 
+## Open question
+
+**Should a slow stone get the whole bite?** A bite is meant to add 0.4 m/s, but a slow stone loses
+less than that at a skip. At 6 m/s it would leave still water at 6.132 m/s, with more energy than it
+brought, which SPEC.md forbids. So outside a wake the bite is cut short, just enough to keep the proved
+rule that a skip there costs over 0.1 m/s. That begins below 8.7 to 13.3 m/s, depending on the angle.
+The 0.1 could be made smaller without breaking SPEC.md, but a well-held stone would then hardly slow.
+
 ## How to play
 
 | | |
@@ -28,6 +36,10 @@ The next gate has white poles on the water, and a ring on the map. In a small wi
 water ahead, and slides as the stone goes. "How it works", on the first card and in a pause, explains
 the gates, the map and the dial.
 
+While neither of the next gate's buoys is on screen, an arrow at the edge shows the side to turn
+toward. There's none if the stone is already heading between them, as when a gate is wider than a
+phone's screen, and none after the last gate or once the run is over.
+
 - A wave's face is a ramp, or a banked turn if you meet it at a slant. Tip the stone to match it.
 - A touch lasts 60 ms. If a wave rises into the stone's path in that time, the stone rides up it, and
   leaves a little more steeply but no faster.
@@ -37,6 +49,18 @@ the gates, the map and the dial.
 
 A run plays at half speed, and each lake is the same at every throw. The browser keeps your best
 distance, most skips and most points on each lake. A run that you give up sets no record.
+
+### The bite
+
+- A skip bites when the nose is 15° to 25° to the water, the edge is 8° to 15° to the water on either
+  side, and there's no chop at all. The bounds are inclusive. A sinking never bites.
+- A bite adds 0.4 m/s, on top of any lift. Outside a wake it adds less if need be, so that the skip
+  still costs just over 0.1 m/s. The stone climbs as any does at its new speed, and its turn and spin
+  don't change. Bites earn no points, and there's no limit to their number.
+- The dial marks the two biting zones, and the word over it is "Bite" in place of "Clean". A bite has
+  no color or sound of its own.
+- A touch is a lift only if the wake would have sent the stone off faster without the bite. Its word
+  is then "Wake lift", whether or not it bites.
 
 ### Gates and points
 
