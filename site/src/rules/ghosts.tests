@@ -117,3 +117,12 @@ test "an unreadable ghost is dropped, and another lake's is kept" {
     read_ghosts(`{"lakes":{"heron":` + bad + `,"long":` + good + "}}") else panic("it's JSON")
   expect ghosts.on("heron") is none and ghosts.on("long") == ghost
 }
+
+// This was saved before there were bites. Its one skip had the nose at 19.7° and the edge at 11.3°.
+const leaning_ghost = `{"lakes":{"heron":{"points":0,"meters":18,"millis":1274,"trail":{"arcs":[{"start":0,"from":{"x":0,"y":0},"height":0.9,"motion":{"speed":15,"heading":0,"climb":9,"spin":1}},{"start":731,"from":{"x":0,"y":10.830002654625686},"height":0,"motion":{"speed":14.904135606277855,"heading":4.271498260848511,"climb":10.27466333931838,"spin":0.9744013936551104}}]}}}}`
+
+test "an old ghost flies the path that it always did, though its skip would now bite" {
+  ghosts = read_ghosts(leaning_ghost) else panic("it's JSON")
+  arc = ghosts.on("heron")?.arc_at(1274) else panic("it flies until then")
+  expect (arc.place_at(1274) - Vector { x: 0.593118, y: 18.771051 }).length() < 1e-6
+}

@@ -18,8 +18,9 @@ test "a stone that goes straight makes a fair start, but never gets across" {
   expect run.skips() >= 10 and run.ending != :crossed
 }
 
-// A run can last 58 s, and the boats then coast for up to 10 s more.
-const longest_seconds = 70
+// Simulated runs last up to a minute, and the boats then coast for up to 10 s more. The rest is
+// room for a player who draws a run out with bites.
+const longest_seconds = 120
 
 test "the water along both shores stays still for as long as a run lasts" {
   water = each(Lake.heron, Lake.ferry, Lake.long).water
@@ -107,4 +108,11 @@ test "away from the boats and the patches, every lake is still" (
     is_in_patch = water.patches.any(patch => (place - patch.middle).length() <= patch.radius)
     expect is_in_patch or surface.is_still()
   }
+}
+
+test "hands off, no touch bites, and each run ends where it did before there were bites" {
+  (lake, meters, skips) = each((Lake.heron, 143, 25), (Lake.ferry, 100, 19), (Lake.long, 93, 14))
+  run = fly(lake, :idle)
+  expect not run.touches.any(touch => touch.is_bite())
+  expect run.meters() == meters and run.skips() == skips
 }

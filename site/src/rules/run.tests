@@ -53,8 +53,16 @@ test "a stone that hits a boat stops there, and hasn't crossed" {
 
 test "a stone that passes wide of a boat's bow flies on" {
   // At 11,311 ms it's level with the point of the second boat's bow, and 85 cm to one side.
-  var run = Run(Lake.heron.water)
-  for _ in 0..11_311 { run.tick(push_toward(run, Tilt { nose: 16.0, edge: 7.0 })) }
+  arc = Arc {
+    start: 11_067,
+    from: Vector { x: 45.5805, y: 122.7308 },
+    height: 0.0,
+    motion: Motion { speed: 8.0989, heading: 54.206, climb: 12.3075, spin: 0.5462 },
+  }
+
+  water = Lake.heron.water
+  var run = Run { ..Run(water), millis: arc.start, hop: Hop(arc, water) }
+  while run.ending is none and run.millis < 11_311 { run.tick(Tilt {}) }
   boat = run.water.boats[1]
   offset = run.place() - (boat.place(11.311) + boat.bow * 2.3)
   expect offset.length().is_near(0.85, 0.02) and run.ending is none
@@ -119,7 +127,7 @@ test "over still water, no steering raises the stone's energy or spin" (leans: L
 }
 
 test "spin keeps falling to the very end of a long run" {
-  run = fly(each(Lake.heron, Lake.ferry, Lake.long), :hunting)
+  run = fly(each(Lake.heron, Lake.ferry, Lake.long), :hunting, reaction_millis: 110)
   spins = run.touches.map(touch => touch.arrival.motion.spin)
   for i in 1..spins.size { expect spins[i] < spins[i - 1] }
   expect spins[0] == 1.0 and run.spin() < 0.43

@@ -11,6 +11,16 @@ const strongest_lift = 3.4
 // A wake moves slowly, so it can do nothing for a stone that's already this fast.
 const fastest_lifted = 19.0
 
+// A skip bites between these angles to the water, with the edge to either side.
+pub const least_bite_tilt = Tilt { nose: 15.0, edge: 8.0 }
+pub const most_bite_tilt = Tilt { nose: 25.0, edge: 15.0 }
+
+// The speed that a bite gives back.
+const full_bite = 0.4
+
+// Outside a wake, every skip costs more than 0.1 m/s, even one that bites.
+const least_loss = 0.100001
+
 pub type Speed = F64 where 0.0 <= it <= 100.0
 pub type Share = F64 where 0.0 <= it <= 1.0
 
@@ -89,22 +99,46 @@ pub fn Touch.is_skip(self) -> Bool {
   @outcome is :skipped(_)
 }
 
-// Whether a wake sent the stone off faster than it came.
+// Whether a wake sent the stone off faster than it came. What a bite adds doesn't count.
 pub fn Touch.is_lift(self) -> Bool {
-  @outcome is :skipped(leaving) and leaving.speed > @arrival.motion.speed
+  @is_skip() and speed_before_bite(@arrival) > @arrival.motion.speed
+}
+
+pub fn Touch.is_bite(self) -> Bool { @is_skip() and can_bite(@arrival) }
+
+fn can_bite(arrival: Arrival) -> Bool {
+  angle = arrival.angle_to_water()
+  least_bite_tilt.nose <= angle.nose <= most_bite_tilt.nose
+    and least_bite_tilt.edge <= angle.edge.abs() <= most_bite_tilt.edge
+    and arrival.surface.chop == 0.0
 }
 
 fn rebound(arrival: Arrival) -> Motion {
   miss: Share = clumsiness(arrival.angle_to_water())
   chop: Share = arrival.surface.chop.clamp(0.0, 1.0)
-  kept_speed = arrival.motion.speed * (0.968 - 0.14 * miss - 0.13 * chop)
-  speed = kept_speed + lift(arrival) * (1.0 - 0.7 * miss)
+  speed = leaving_speed(arrival)
   Motion {
     speed,
     heading: arrival.motion.heading + turn(arrival),
     climb: climb(arrival, speed),
     spin: arrival.motion.spin * (0.976 - 0.02 * miss - 0.05 * chop),
   }
+}
+
+fn leaving_speed(arrival: Arrival) -> F64 {
+  speed = speed_before_bite(arrival)
+  if not can_bite(arrival) { return speed }
+  if arrival.surface.wake > 0.0 { return speed + full_bite }
+
+  // A slow stone loses less than a full bite, and only a wake may give more than the skip took.
+  min(speed + full_bite, arrival.motion.speed - least_loss)
+}
+
+fn speed_before_bite(arrival: Arrival) -> F64 {
+  miss: Share = clumsiness(arrival.angle_to_water())
+  chop: Share = arrival.surface.chop.clamp(0.0, 1.0)
+  kept_speed = arrival.motion.speed * (0.968 - 0.14 * miss - 0.13 * chop)
+  kept_speed + lift(arrival) * (1.0 - 0.7 * miss)
 }
 
 // The speed that a wake adds. Only a face that rises ahead of the stone pushes it along.

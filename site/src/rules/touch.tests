@@ -71,3 +71,69 @@ test "chop drains both speed and spin" {
   choppy = leaving(touch(Surface { chop: 1.0 }, Tilt { nose: 20.0 }))
   expect choppy.speed < still.speed - 1.0 and choppy.spin < still.spin - 0.04
 }
+
+const lean = Tilt { nose: 20.0, edge: 12.0 }
+
+fn rise_of(degrees: F64) -> F64 { degrees.to_radians().tan() }
+fn speed_after(touched: Touch) -> F64 { leaving(touched).speed.round_to(3) }
+
+test "a steady lean to either side bites, and turns and spins as it always did" {
+  side = each(-1.0, 1.0)
+  bite = touch(Surface {}, Tilt { ..lean, edge: 12.0 * side }, speed: 15.0)
+  expect bite.is_bite() and not bite.is_lift() and speed_after(bite) == 14.731
+  expect leaving(bite).heading.is_near(4.536 * side, 1e-9)
+  expect leaving(bite).spin.is_near(0.9742, 1e-9)
+
+  // At the 14.331 m/s that it would have without the bite, it would climb at 10.576 degrees.
+  expect leaving(bite).climb.is_near(10.431, 0.001)
+}
+
+test "a bite's bounds are inclusive" {
+  expect speed_after(touch(Surface {}, Tilt { nose: 15.0, edge: 8.0 }, speed: 16.0)) == 15.709
+  expect speed_after(touch(Surface {}, Tilt { nose: 25.0, edge: -15.0 }, speed: 16.0)) == 15.483
+  side = each(-1.0, 1.0)
+  for (nose, edge) in [(20.0, 7.9), (20.0, 15.1), (14.9, 12.0), (25.1, 12.0)] {
+    expect not touch(Surface {}, Tilt { nose, edge: edge * side }, speed: 16.0).is_bite()
+  }
+}
+
+test "on a bank, the lean that bites is measured from the water" {
+  bank = Surface { slope: Vector { x: -rise_of(10.0) } }
+  (steep, shallow) =
+    (touch(bank, Tilt { ..lean, edge: 22.0 }, speed: 15.0), touch(bank, lean, speed: 15.0))
+  expect steep.is_bite() and speed_after(steep) == 14.731
+  expect not shallow.is_bite() and speed_after(shallow) == 14.515
+}
+
+test "nothing bites in chop, however faint" {
+  (chop, speed) = each((1.0, 12.381), (1e-9, 14.331))
+  choppy = touch(Surface { chop }, lean, speed: 15.0)
+  expect not choppy.is_bite() and speed_after(choppy) == speed
+}
+
+test "a bite comes on top of a wake's lift" {
+  face = Surface { slope: Vector { y: rise_of(7.0) }, wake: 1.0 }
+  lifted = touch(face, Tilt { ..lean, nose: 27.0 }, speed: 12.0)
+  expect lifted.is_bite() and lifted.is_lift() and speed_after(lifted) == 15.051
+}
+
+test "a bite in a wake is whole, but doesn't make a lift of a touch that wasn't one" {
+  // The second wake adds 0.091 m/s, and the skip takes 0.268.
+  (rise, speed) = each((0.0, 6.132), (0.2, 6.223))
+  wake = Surface { slope: Vector { y: rise_of(rise) }, wake: 1.0 }
+  bite = touch(wake, Tilt { ..lean, nose: 20.0 + rise }, speed: 6.0)
+  expect bite.is_bite() and not bite.is_lift() and speed_after(bite) == speed
+}
+
+test "a bite doesn't save a stone that's too slow" {
+  slow = touch(Surface {}, lean, speed: 4.2)
+  expect slow.outcome == :sank(:too_slow) and not slow.is_bite()
+}
+
+test "outside a wake, a slow stone's bite is cut short so that it still loses speed" {
+  (speed, left_with) = each((11.3, 11.196), (11.1, 11.0), (6.0, 5.9), (4.4, 4.3))
+  for (surface, nose) in [(Surface {}, 20.0), (ramp, 30.0)] {
+    bite = touch(surface, Tilt { ..lean, nose }, speed: speed, spin: 0.1)
+    expect bite.is_bite() and not bite.is_lift() and speed_after(bite) == left_with
+  }
+}
