@@ -49,6 +49,7 @@
 .dial { flex: none; width: clamp(6rem, 17vh, 8.6rem) }
 .dial rect { fill: rgb(255 255 255 / 0.07); stroke: rgb(255 120 130 / 0.75) }
 .dial ellipse { fill: rgb(159 245 216 / 0.2) }
+.dial .bite { fill: rgb(159 245 216 / 0.3); stroke: rgb(255 255 255 / 0.85); stroke-width: 0.7 }
 .dial path { stroke: rgb(255 255 255 / 0.6); stroke-width: 0.7 }
 
 .joystick, .joystick i { position: absolute; border-radius: 50%; pointer-events: none }

@@ -2,7 +2,7 @@
 import ./controls { full_drag }
 import ./outlook { Outlook, advice_for, outlook_of }
 import ./rules/run { Run }
-import ./rules/touch { Touch }
+import ./rules/touch { Touch, least_bite_tilt, most_bite_tilt }
 import ./rules/verdict { best_nose, steepest_edge, steepest_nose }
 import ./signs { Sign, badge_radius, sign_of }
 
@@ -81,7 +81,8 @@ view Gauge(label: Str, reading: Str, share: F64, is_low: Bool) {
 }
 
 // The dot is the stone's angle to the water where it will land, and moves the way that the keys
-// point. A dot outside the box sinks the stone. One unit is one degree.
+// point. A dot outside the box sinks the stone, and one in either small zone can bite. One unit is
+// one degree.
 pub view Dial(coming: Touch?) {
   <svg class="dial" viewBox="-50 -55 100 65" role="img" aria-label="Angle to the water">
     <rect
@@ -92,6 +93,15 @@ pub view Dial(coming: Touch?) {
       rx="3"
     />
     <ellipse cx="0" cy={-best_nose} rx="17.9" ry="11.2"/>
+    for left in [-most_bite_tilt.edge, least_bite_tilt.edge] key left < 0.0 {
+      <rect
+        class="bite"
+        x={left}
+        y={-most_bite_tilt.nose}
+        width={most_bite_tilt.edge - least_bite_tilt.edge}
+        height={most_bite_tilt.nose - least_bite_tilt.nose}
+      />
+    }
     <path d="M-4 {-best_nose}h8M0 {-best_nose - 4.0}v8"/>
     if coming is some(touch) {
       angle = touch.arrival.angle_to_water()

@@ -27,6 +27,35 @@ test "the advice says how to undo a bad angle" {
   expect tab.texts(css("#advice")) == [advice]
 }
 
+test "the dial marks the two biting zones" {
+  tab = throw_stone()
+  zones = [".dial .bite:nth-of-type(2)", ".dial .bite:nth-of-type(3)"].map(zone => {
+    ["x", "y", "width", "height"].map(name => tab.attribute(css(zone), name) else "").join(" ")
+  })
+
+  expect zones == ["-15 -25 7 10", "8 -25 7 10"]
+}
+
+test "the word is Bite just while a lean takes the dot through a biting zone" {
+  set_time_limit(120s)
+  tab = throw_stone()
+  tab.set_frame_rate(20)
+  wait(200ms)
+  tab.key_down(each("left", "right"))
+  var words = List<Text>()
+  for _ in 0..13 {
+    wait(50ms)
+    (nose, edge) = dial(tab)
+    word = tab.texts(css("#advice")).join("")
+    expect (word == "Bite") == (15.0 <= nose <= 25.0 and 8.0 <= edge.abs() <= 15.0)
+    if words.last() != word { words.push(word) }
+  }
+
+  expect words[..2] == ["Clean", "Bite"]
+  wait(400ms)
+  expect not tab.is_visible("Bite")
+}
+
 test "the map shows the lake, the trail and the stone" {
   tab = throw_stone()
   wait(2s)

@@ -22,6 +22,9 @@ pub view Legend(on.close) {
         "Keep it near the cross. Outside the box, the stone sinks."
       </span>
     </div>
+    <p>
+      "Lean into either small zone, clear of chop, and the skip bites: it wins back up to 0.4 m/s."
+    </p>
   </dialog.Dialog>
 }
 

@@ -9,6 +9,7 @@ test "the first card explains the gates, the map and the dial, inside any window
   tab.click("How it works")
   expect tab.texts(css("h3")) == ["Gates", "The map", "The dial"]
     and tab.has_text(css("dialog"), "A swell")
+  expect tab.has_text(css("dialog"), "the skip bites") and tab.count(css("dialog .bite")) == 2
   box = tab.bounding_box(css("dialog"))
   expect 0.0 <= box.x <= F64(width) - box.width and 0.0 <= box.y <= F64(height) - box.height
   expect not tab.overflows_horizontally(css("dialog"))

@@ -38,7 +38,7 @@ pub fn advice_for(touch: Touch) -> Str {
 
   match outlook_of(touch) {
     :lift => "Wake lift"
-    :clean => "Clean"
+    :clean => if touch.is_bite() { "Bite" } else { "Clean" }
     :rough => "Choppy"
     :sink => "Too slow"
   }

@@ -12,7 +12,7 @@ fn told(surface: Surface, nose: F64, edge: F64, speed: F64 = 12.0) -> (Outlook, 
 }
 
 test "the advice says which way to tip the stone" {
-  expect told(Surface {}, 20.0, 10.0) == (:clean, "Clean")
+  expect told(Surface {}, 20.0, 5.0) == (:clean, "Clean")
   expect told(Surface {}, 5.0, 10.0) == (:rough, "Nose up")
   expect told(Surface {}, 50.0, 10.0) == (:sink, "Nose down")
   expect told(Surface {}, 25.0, 25.0) == (:rough, "Lean left")
@@ -24,4 +24,20 @@ test "the advice allows for the water, and for speed" {
   expect told(wake_face, 9.0, 0.0) == (:sink, "Nose up")
   expect told(Surface { chop: 1.0 }, 20.0, 0.0) == (:rough, "Choppy")
   expect told(Surface {}, 20.0, 0.0, speed: 3.0) == (:sink, "Too slow")
+}
+
+test "a bite takes the place of Clean, and of no other word or color" {
+  for (nose, edge) in [(20.0, 12.0), (20.0, -12.0), (15.0, 8.0), (25.0, -15.0)] {
+    expect told(Surface {}, nose, edge, speed: 15.0) == (:clean, "Bite")
+  }
+
+  expect told(Surface {}, 20.0, 15.1) == (:clean, "Clean")
+  expect told(Surface { chop: 0.01 }, 20.0, 12.0) == (:clean, "Clean")
+  expect told(Surface { chop: 1.0 }, 20.0, 12.0) == (:rough, "Choppy")
+  expect told(Surface { slope: Vector { y: 0.1228 }, wake: 1.0 }, 27.0, 12.0)
+    == (:lift, "Wake lift")
+  expect told(Surface {}, 20.0, 12.0, speed: 4.2) == (:sink, "Too slow")
+
+  // This leaves faster than it came, but the wake's level water has no part in that.
+  expect told(Surface { wake: 1.0 }, 20.0, 12.0, speed: 6.0) == (:clean, "Bite")
 }
