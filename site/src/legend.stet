@@ -2,6 +2,19 @@
 import widgets/dialog
 import ./chart { MapKey }
 import ./instruments { Badge, Dial }
+import ./rules/surface { Surface }
+import ./rules/tilt { Tilt }
+import ./rules/touch { Arrival, Motion, Touch }
+import ./rules/vector { Vector }
+
+// A clean skip, whose dot leaves the dial's cross and zones in sight.
+const sample_touch = Touch(Arrival {
+  millis: 0,
+  place: Vector {},
+  surface: Surface {},
+  motion: Motion { speed: 15.0, heading: 0.0, climb: -10.0, spin: 1.0 },
+  tilt: Tilt { nose: 30.0, edge: 2.0 },
+})
 
 pub view Legend(on.close) {
   // The Escape that closes this shouldn't also end a pause.
@@ -16,7 +29,7 @@ pub view Legend(on.close) {
     <MapKey/>
     <h3>"The dial"</h3>
     <div class="about-dial">
-      <Dial coming={none}/>
+      <Dial coming={sample_touch}/>
       <span>
         "Its dot is the stone's angle to the water at the marker. "
         "Keep it near the cross. Outside the box, the stone sinks."

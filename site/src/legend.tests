@@ -1,5 +1,5 @@
 import test_tabs { css }
-import ./playing { open_game, throw_stone }
+import ./playing { dial, open_game, throw_stone }
 
 with test_tabs
 
@@ -10,6 +10,7 @@ test "the first card explains the gates, the map and the dial, inside any window
   expect tab.texts(css("h3")) == ["Gates", "The map", "The dial"]
     and tab.has_text(css("dialog"), "A swell")
   expect tab.has_text(css("dialog"), "the skip bites") and tab.count(css("dialog .bite")) == 2
+  expect dial(tab) == (30.0, 2.0) and tab.attribute(css(".dial circle"), "fill") == "#9ff5d8"
   box = tab.bounding_box(css("dialog"))
   expect 0.0 <= box.x <= F64(width) - box.width and 0.0 <= box.y <= F64(height) - box.height
   expect not tab.overflows_horizontally(css("dialog"))
