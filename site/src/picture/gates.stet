@@ -61,9 +61,17 @@ fn stroke_between(pen: Pen, from: Point?, to: Point?, sign: Sign) {
 
 fn draw_buoy(pen: Pen, camera: Camera, place: Vector, sign: Sign) {
   at = camera.project(place) else return
-  radius = max(buoy_radius * at.scale, 2.2)
-  fill_circle(pen, at, radius + 1.0, ink)
-  fill_circle(pen, at, radius, sign.color)
+  fill_circle(pen, at, buoy_pixels(at) + 1.0, ink)
+  fill_circle(pen, at, buoy_pixels(at), sign.color)
+}
+
+fn buoy_pixels(at: Point) -> F64 { max(buoy_radius * at.scale, 2.2) }
+
+// Part of a buoy counts too.
+pub fn is_buoy_on_screen(camera: Camera, place: Vector) -> Bool {
+  at = camera.project(place) else return false
+  radius = buoy_pixels(at)
+  -radius < at.x < camera.screen.width + radius and -radius < at.y < camera.screen.height + radius
 }
 
 // The badge goes beyond the buoy that's further from the stone's path, to keep it off the rings.

@@ -1,6 +1,7 @@
 // Draws one frame, from back to front.
 import browser
 import ../play { Play }
+import ./arrow { draw_arrow }
 import ./backdrop { Backdrop }
 import ./boats { draw_boats }
 import ./camera { Camera }
@@ -37,6 +38,7 @@ pub fn draw_scene(
       if play.run.millis > 0 { draw_guide(pen, camera, play.run) }
       draw_pebble(pen, camera, palette, play.run, play.clock)
       if play.run.millis > 0 { draw_marker_rim(pen, camera, play.run) }
+      draw_arrow(pen, camera, play.run)
     }
     some(:crossed | :came_back) => draw_pebble(pen, camera, palette, play.run, 0.0)
     some(:sank(_) | :hit_boat) => return
