@@ -121,11 +121,21 @@ them. Those formulas are only tested.
 
 **Still water never gives the stone more energy than it arrived with.**
 - Proved: on still water the energy of its speed and spin never rises. Anywhere but in a wake it
-  leaves slower than it came. It leaves from the place and height at which it arrived.
+  leaves over 0.1 m/s slower than it came, even if it bites. It leaves from the place and height at
+  which it arrived.
 - Proved: steering can't change its arc, spin never comes back at a touch or between two, and after a
   skip on still water it meets still water again with less energy.
 - Only tested: that it gains nothing in mid-air or on the way down to a wave, and that the water counts
   as still away from the boats and the patches.
+
+**A touch that doesn't bite goes as it did before there were bites, and "Bite" is never a false promise.**
+- Proved: a touch bites just when it's a skip at the bite's angles, with no chop at all. It then leaves
+  0.4 m/s faster than it would have, unless that's cut short outside a wake, and even then it gains.
+- Proved: any other skip leaves at the speed that the old formula gives. Every skip's turn, spin and
+  climb follow the old formulas, and a bite has no part in whether a touch is a lift.
+- Proved: the word for a touch is "Bite" just when it bites and isn't a lift.
+- Only tested: the formulas for a lift, a turn and a climb, that the page shows the coming touch's word,
+  the dial's zones, that hands off nothing bites, and that an old ghost keeps its path.
 
 **A run's ending is what the stone met.**
 - Proved: a run ends when the stone sinks, hits a boat or comes down on a shore, and at no other time.
@@ -171,7 +181,8 @@ them. Those formulas are only tested.
 
 It's also proved that the coming touch is forecast at the place, and with the water and speed, that it
 will have, and counts as a sinking just when its present tilt would sink it. What reaches the screen
-is only tested: the controls, the figures, the map and the marker. A simulated player crosses each
+is only tested: the controls, the figures, the map, the marker and the arrow. Of the arrow, it's only
+proved that no side is chosen after the last gate or the run's end. A simulated player crosses each
 lake, and crosses the first through the page's own keys. The tests run the sound, but don't listen to
 it.
 

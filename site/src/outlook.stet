@@ -26,6 +26,10 @@ fn is_choppy(touch: Touch) -> Bool { touch.arrival.surface.chop > choppiest_clea
 
 // The one thing that would most improve the touch, or else what it will be like.
 pub fn advice_for(touch: Touch) -> Str {
+  // No bite is promised that wouldn't happen, and only a lift's word takes the place of one.
+  claim (result == "Bite") == (touch.is_bite() and not touch.is_lift())
+  claim if touch.is_bite() and touch.is_lift() { result == "Wake lift" }
+
   angle = touch.arrival.angle_to_water()
   if is_clumsy(touch) {
     too_high = angle.nose - best_nose

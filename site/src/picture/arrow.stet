@@ -18,6 +18,10 @@ const arrow_length = 14.0
 const arrow_half_height = 8.0
 
 fn arrow_side(camera: Camera, run: Run) -> Side? {
+  claim if result is not none {
+    run.ending is none and run.course.decisions.size < run.course.gates.size
+  }
+
   if run.ending is not none { return none }
   gate = try run.course.next_gate()
   if is_buoy_on_screen(camera, gate.left()) or is_buoy_on_screen(camera, gate.right()) {

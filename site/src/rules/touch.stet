@@ -62,10 +62,60 @@ pub type Touch { pub readonly arrival: Arrival, pub readonly outcome: Outcome }
 pub fn Touch.new(arrival: Arrival) -> Touch {
   claim identical(result.arrival, arrival)
 
+  // A bite adds 0.4 m/s wherever there's room for it. Any other skip gets nothing.
+  claim if result.outcome is :skipped(leaving) {
+    plain = unbitten_speed(arrival)
+    most = arrival.motion.speed - 0.100001
+    is_room = arrival.surface.wake > 0.0 or plain + 0.4 <= most
+    leaving.speed == if not result.is_bite() { plain } else if is_room { plain + 0.4 } else { most }
+  }
+
+  // It doesn't change the turn or the spin, and the stone climbs as any does at that speed.
+  claim if result.outcome is :skipped(leaving) {
+    identical(leaving.heading, arrival.motion.heading + turn(arrival))
+      and leaving.spin == unbitten_spin(arrival)
+      and identical(leaving.climb, climb(arrival, leaving.speed))
+  }
+
+  // Even a bite that's cut short is better than none.
+  claim if result.is_bite()
+      and arrival.surface.wake == 0.0
+      and result.outcome is :skipped(leaving) {
+    leaving.speed > unbitten_speed(arrival)
+  }
+
   match judge(arrival.motion.speed, arrival.angle_to_water()) {
-    :skip => Touch { arrival, outcome: :skipped(rebound(arrival)) }
+    :skip => {
+      leaving = rebound(arrival)
+      proof slower_has_less_energy(leaving, arrival.motion)
+      proof some_bite_fits(speed_before_bite(arrival), arrival.motion.speed)
+      Touch { arrival, outcome: :skipped(leaving) }
+    }
     :sink(fault) => Touch { arrival, outcome: :sank(fault) }
   }
+}
+
+proof fn slower_has_less_energy(slower: Motion, faster: Motion) {
+  claim if slower.speed < faster.speed - 0.1 and slower.spin <= 0.99 * faster.spin {
+    energy(slower) <= energy(faster)
+  }
+}
+
+proof fn some_bite_fits(plain: F64, arriving: Speed) {
+  claim if 0.0 <= plain < arriving - 0.12 {
+    plain + full_bite > plain and arriving - least_loss > plain
+  }
+}
+
+// These two are what every skip left with before there were bites.
+spec fn unbitten_speed(arrival: Arrival) -> F64 {
+  (miss, chop) = (clumsiness(arrival.angle_to_water()), arrival.surface.chop.clamp(0.0, 1.0))
+  arrival.motion.speed * (0.968 - 0.14 * miss - 0.13 * chop) + lift(arrival) * (1.0 - 0.7 * miss)
+}
+
+spec fn unbitten_spin(arrival: Arrival) -> F64 {
+  (miss, chop) = (clumsiness(arrival.angle_to_water()), arrival.surface.chop.clamp(0.0, 1.0))
+  arrival.motion.spin * (0.976 - 0.02 * miss - 0.05 * chop)
 }
 
 // The spin, the chop, a wake, the place and the time have no say in whether a stone skips.
@@ -101,10 +151,19 @@ pub fn Touch.is_skip(self) -> Bool {
 
 // Whether a wake sent the stone off faster than it came. What a bite adds doesn't count.
 pub fn Touch.is_lift(self) -> Bool {
+  claim result == (@is_skip() and unbitten_speed(@arrival) > @arrival.motion.speed)
+
   @is_skip() and speed_before_bite(@arrival) > @arrival.motion.speed
 }
 
-pub fn Touch.is_bite(self) -> Bool { @is_skip() and can_bite(@arrival) }
+pub fn Touch.is_bite(self) -> Bool {
+  spec angle = @arrival.angle_to_water()
+  spec is_leaning = 8.0 <= angle.edge <= 15.0 or -15.0 <= angle.edge <= -8.0
+  claim result
+    == (@is_skip() and 15.0 <= angle.nose <= 25.0 and is_leaning and @arrival.surface.chop == 0.0)
+
+  @is_skip() and can_bite(@arrival)
+}
 
 fn can_bite(arrival: Arrival) -> Bool {
   angle = arrival.angle_to_water()
@@ -114,6 +173,8 @@ fn can_bite(arrival: Arrival) -> Bool {
 }
 
 fn rebound(arrival: Arrival) -> Motion {
+  claim result.spin <= 0.99 * arrival.motion.spin
+
   miss: Share = clumsiness(arrival.angle_to_water())
   chop: Share = arrival.surface.chop.clamp(0.0, 1.0)
   speed = leaving_speed(arrival)
@@ -126,6 +187,10 @@ fn rebound(arrival: Arrival) -> Motion {
 }
 
 fn leaving_speed(arrival: Arrival) -> F64 {
+  claim if arrival.surface.wake == 0.0 and arrival.motion.speed >= 4.0 {
+    0.0 <= result < arrival.motion.speed - 0.1
+  }
+
   speed = speed_before_bite(arrival)
   if not can_bite(arrival) { return speed }
   if arrival.surface.wake > 0.0 { return speed + full_bite }
@@ -135,6 +200,10 @@ fn leaving_speed(arrival: Arrival) -> F64 {
 }
 
 fn speed_before_bite(arrival: Arrival) -> F64 {
+  claim if arrival.surface.wake <= 0.0 and arrival.motion.speed >= 4.0 {
+    0.0 <= result < arrival.motion.speed - 0.12
+  }
+
   miss: Share = clumsiness(arrival.angle_to_water())
   chop: Share = arrival.surface.chop.clamp(0.0, 1.0)
   kept_speed = arrival.motion.speed * (0.968 - 0.14 * miss - 0.13 * chop)
