@@ -18,7 +18,7 @@ test "a stone that goes straight makes a fair start, but never gets across" {
   expect run.skips() >= 10 and run.ending != :crossed
 }
 
-// Simulated runs last up to a minute, and the boats then coast for up to 10 s more. The rest is
+// Simulated runs last up to 64 s, and the boats then coast for up to 10 s more. The rest is
 // room for a player who draws a run out with bites.
 const longest_seconds = 120
 
