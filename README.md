@@ -60,7 +60,8 @@ distance, most skips and most points on each lake. A run that you give up sets n
 - The dial marks the two biting zones, and the word over it is "Bite" in place of "Clean". A bite has
   no color or sound of its own.
 - A touch is a lift only if the wake would have sent the stone off faster without the bite. Its word
-  is then "Wake lift", whether or not it bites.
+  is then "Wake lift", whether or not it bites, unless its angle is poor. Then the marker is still
+  gold, but the word says how to tip the stone.
 
 ### Gates and points
 
@@ -97,8 +98,8 @@ distance, most skips and most points on each lake. A run that you give up sets n
 
 ## The rules that it keeps
 
-The proofs take the stone's arc, the shape of the waves and the shape of the boats as the code gives
-them. Those formulas are only tested.
+The proofs take the code's formulas as given, and those are only tested: the stone's arc, the shapes of
+the waves and the boats, what a poor angle costs, what a wake adds, and how a skip turns and climbs.
 
 **A skip or a sinking is decided by the stone's speed and its angle to the water at that exact spot.**
 - Proved: a touch is a skip just when the nose is between 0° and 45° to the water, the edge is within
@@ -113,33 +114,38 @@ them. Those formulas are only tested.
 - Proved: one touch is recorded each time that the stone comes down on the water, and none at any
   other time. Earlier touches never change, each scores one skip unless it sank the stone, and a run
   that's over stays as it is.
-- Checked at every skip: no two touches are less than 60 ms apart. The stone's climb is raised until
-  that holds, and the code panics if straight up wouldn't do. It's proved that no run gets past this
-  check with closer touches, that only the climb changes, and only for a stone that a wave would
-  catch. That less than 10° is always enough is only tested.
+- Checked at every skip: no two touches are less than 60 ms apart. If a wave would catch the stone
+  sooner, its climb is raised until it's clear, and the code panics if even straight up wouldn't do.
+  It's proved that this check is never bypassed, and changes nothing else. That less than 10° more
+  climb is always enough is only tested.
 - Only tested: that the frame rate makes no difference to a steadily held push.
 
 **Still water never gives the stone more energy than it arrived with.**
-- Proved: on still water the energy of its speed and spin never rises. Anywhere but in a wake it
-  leaves over 0.1 m/s slower than it came, even if it bites. It leaves from the place and height at
-  which it arrived.
-- Proved: steering can't change its arc, spin never comes back at a touch or between two, and after a
-  skip on still water it meets still water again with less energy.
+- Proved: on perfectly still water the energy of its speed and spin never rises. Anywhere but in a
+  wake it leaves over 0.1 m/s slower than it came, even if it bites. It leaves from the place and
+  height at which it arrived.
+- Not covered: the faint edge of a wake, where the water looks still. A slow stone that bites there
+  does gain energy, and leaves up to about 0.25 m/s faster than it came.
+- Proved: steering can't change a hop that has begun, and spin never comes back. If two touches in a
+  row are on still water, the stone has less energy at the second.
 - Only tested: that it gains nothing in mid-air or on the way down to a wave, and that the water counts
   as still away from the boats and the patches.
 
 **A touch that doesn't bite goes as it did before there were bites, and "Bite" is never a false promise.**
 - Proved: a touch bites just when it's a skip at the bite's angles, with no chop at all. It then leaves
-  0.4 m/s faster than it would have, unless that's cut short outside a wake, and even then it gains.
-- Proved: any other skip leaves at the speed that the old formula gives. Every skip's turn, spin and
-  climb follow the old formulas, and a bite has no part in whether a touch is a lift.
+  0.4 m/s faster than it would have. A slow stone outside a wake gets less, but always something.
+- Proved: any other skip gets nothing extra. A bite costs the same spin as before, and its extra speed
+  doesn't make a touch a lift.
 - Proved: the word for a touch is "Bite" just when it bites and isn't a lift.
-- Only tested: the formulas for a lift, a turn and a climb, that the page shows the coming touch's word,
-  the dial's zones, that hands off nothing bites, and that an old ghost keeps its path.
+- Only tested: that skips turn and climb as they did before, bite or not. That the page shows the
+  coming touch's word and the dial's zones, that nothing bites if the stone is left alone, and that an
+  old ghost keeps its path.
 
 **A run's ending is what the stone met.**
 - Proved: a run ends when the stone sinks, hits a boat or comes down on a shore, and at no other time.
   The ending says which, and only a stone on the far shore is credited with the whole lake.
+- Not covered: the headlands. The proof's shores are two straight lines, but from 200 m to either side
+  the land is drawn further out, and a stone skips over it. That's an open bug, in REVIEWS.md.
 - Only tested: that the boat it can hit is the one that's drawn, the meters of a shorter run, the count
   of lifts, and the words on the card.
 
@@ -153,10 +159,10 @@ them. Those formulas are only tested.
 - Only tested: the rings' colors, and that the gates reached are in view with their outcomes.
 
 **Records are kept for runs that end.**
-- Proved: adding a run that has ended leaves the better of it and the old record, and leaves the other
-  lakes' alone. Adding one that hasn't ended changes nothing. Only the end of a run and the sound
-  button can write to Stet's storage.
-- Only tested: that the page adds the run that was played, under its own lake, and saves nothing when
+- Proved: a run that has ended raises its lake's best meters, skips and points wherever it beats them,
+  and changes no other record. A run that hasn't ended changes none. Only the end of a run and the
+  sound button can write to Stet's storage.
+- Only tested: that the page records the run that was played, under its own lake, and saves nothing if
   it's given up, reloaded or closed.
 
 **Each gate is decided at most once, by where the stone really was, and earns exactly its points.**
@@ -168,10 +174,10 @@ them. Those formulas are only tested.
   gates passed.
 
 **The ghost flies the very path of the lake's best run, and only a better finished run replaces it.**
-- Proved: a run's trail gives the arc that the stone was on in each millisecond, ride-ups included. A
-  ghost has that run's trail, and gives those arcs until the run's end and none after.
-- Proved: adding a run makes it the ghost just when it has ended and beats any that's there, and
-  leaves the other lakes' alone.
+- Proved: in each millisecond a ghost is on the hop that its stone was on, even one that rode up a
+  wave. It stops when its run did.
+- Proved: a run becomes the ghost just when it has ended and beats any that's there. The other lakes'
+  ghosts don't change.
 - Only tested: that a ghost is the same after a reload, that an unreadable one is dropped, and that
   the page shows the right lake's ghost at the right moment, with no rings.
 
@@ -179,12 +185,14 @@ them. Those formulas are only tested.
 - Proved: with any other gates, decided in any way, each millisecond of a run goes just the same.
 - Only tested: that a run goes the same beside a ghost. The rules of flight are never given one.
 
-It's also proved that the coming touch is forecast at the place, and with the water and speed, that it
-will have, and counts as a sinking just when its present tilt would sink it. What reaches the screen
-is only tested: the controls, the figures, the map, the marker and the arrow. Of the arrow, it's only
-proved that no side is chosen after the last gate or the run's end. A simulated player crosses each
-lake, and crosses the first through the page's own keys. The tests run the sound, but don't listen to
-it.
+**The marker tells the truth about the coming touch.**
+- Proved: the forecast behind it has the place, the water and the speed that the touch will have. It
+  says "sinking" just when the stone's present tilt would sink it.
+- Only tested: that the marker is drawn there, in that color.
+
+The controls, the figures, the map and the arrow are only tested, though it's proved that the arrow
+has no side to point to after the last gate or the run's end. A simulated player crosses each lake,
+and crosses the first through the page's own keys. The tests run the sound, but don't listen to it.
 
 ## The code
 
