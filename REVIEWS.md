@@ -45,3 +45,52 @@
   full storage, and a throw after it; double clicks; keys held across "How it works"; and a drag that
   ends on the sound button.
 - Not tried: play by hand, other browsers, and listening to the sound.
+
+## 2027-01-09, a second review, at 38007fc
+
+This one looked where the first didn't, mostly at the released site in Chromium. The code hasn't
+changed, so the bug and the questions above still stand.
+
+### Bugs
+
+**1. With the browser's text enlarged, the result card hides every ring.**
+
+- Input: set Chromium's default font size to 24 ("Very large"), in a window of 1024×700 or 960×900.
+  Throw on Heron Reach, and leave the keys alone.
+- Right answer: the rings are in view above the card, as they are at the usual 16. SPEC.md says that
+  the run ends with a view of all its rings.
+- What it did: the card's words went one or two to a line, and it grew from 128 pixels high to 475
+  at 1024×700, and to 564 at 960×900. It covered the rings of all 26 touches and all three gates, and
+  it can't be closed without leaving the run.
+- At 390×800 with that setting, the card's contents ran off the right of the screen, taking the count
+  of lifts and part of "Change lake". At 20 ("Large") and 950×700, it covered only a gate's badge and
+  the rim of the nearest ring.
+
+**2. In an upright window, the last view has white dashes along its top edge.** This is only a blemish.
+
+- Input: at 390×800 on Heron Reach, throw and hold → until the stone sinks at 25 m. Wait for the camera
+  to rise.
+- Right answer: water up to the top of the window.
+- What it did: it drew thin white dashes there, up to 56 pixels long in all, which stayed and shifted
+  with the wake. They showed after 9 of 12 short runs at 390×800 and 768×1024, and after none of 12 at
+  800×360 and 1280×800.
+
+### For the owner to decide
+
+1. **Should the rings show in a window that's both narrow and under 320 pixels high?** README.md says
+   that the card wasn't tried there, but a page that's zoomed to 300% or 400% can be that small. At
+   455×217 and 320×256 the card hid every ring of the hands-off run, and the first card ran off the
+   top. Sideways phones, at 568×260 and 640×280, showed the rings.
+
+### Tried, with nothing wrong
+
+- `stet release` passes. Its site played a hands-off run in real time to 143 m and 25 skips. The sound
+  never clipped, and no note began while it was off.
+- A ghost saved by the build from before bites (26c4f36) followed its old path in all 83 frames.
+- 548 throws in one tab, with no panic and under 5 MB of heap. Leaving the page and coming back.
+- Play by the keyboard alone, a second finger, two mouse buttons, and a drag over selected text.
+- Blocked storage, forced colors, pixel ratios of 0.25 to 3, and resizing from 1×1 to 5120×1440 during
+  and after a run, none of which stopped the game.
+- In 900 simulated runs, some steered wildly, the stone and the marker stayed on screen at 390×800 and
+  1280×800, and the last view held every ring in five windows.
+- Not tried: play by hand, other browsers, a real phone, and listening to the sound.
