@@ -38,6 +38,9 @@ test "a bite takes the place of Clean, and of no other word or color" {
     == (:lift, "Wake lift")
   expect told(Surface {}, 20.0, 12.0, speed: 4.2) == (:sink, "Too slow")
 
-  // This leaves faster than it came, but the wake's level water has no part in that.
-  expect told(Surface { wake: 1.0 }, 20.0, 12.0, speed: 6.0) == (:clean, "Bite")
+  // Each of these leaves as fast as it came, but none is a lift.
+  for (wake, rise) in [(1e-6, 0.0), (1.0, 0.0), (1.0, 0.5)] {
+    surface = Surface { slope: Vector { y: rise.to_radians().tan() }, wake }
+    expect told(surface, 20.0 + rise, 12.0, speed: 6.0) == (:clean, "Bite")
+  }
 }

@@ -117,12 +117,24 @@ test "a bite comes on top of a wake's lift" {
   expect lifted.is_bite() and lifted.is_lift() and speed_after(lifted) == 15.051
 }
 
-test "a bite in a wake is whole, but doesn't make a lift of a touch that wasn't one" {
-  // The second wake adds 0.091 m/s, and the skip takes 0.268.
-  (rise, speed) = each((0.0, 6.132), (0.2, 6.223))
-  wake = Surface { slope: Vector { y: rise_of(rise) }, wake: 1.0 }
-  bite = touch(wake, Tilt { ..lean, nose: 20.0 + rise }, speed: 6.0)
-  expect bite.is_bite() and not bite.is_lift() and speed_after(bite) == speed
+// A lean that bites, on a wake of this strength that rises by so many degrees.
+fn bite_in_wake(wake: F64, rise: F64, speed: F64) -> Touch {
+  surface = Surface { slope: Vector { y: rise_of(rise) }, wake }
+  touch(surface, Tilt { ..lean, nose: lean.nose + rise }, speed: speed)
+}
+
+test "in a wake, a bite that isn't a lift leaves no faster than it came" {
+  // The skip takes 0.268 m/s, and the steepest of these wakes adds 0.228.
+  (wake, rise) = each((1e-6, 0.0), (1.0, 0.0), (1.0, 0.2), (1.0, 0.5))
+  bite = bite_in_wake(wake, rise, 6.0)
+  expect bite.is_bite() and not bite.is_lift() and speed_after(bite) == 6.0
+}
+
+test "in a wake, a bite is whole if there's room for it, or if the touch is a lift" {
+  expect speed_after(bite_in_wake(1e-6, 0.0, 10.0)) == 9.954
+  expect speed_after(bite_in_wake(1e-6, 0.0, 15.0)) == 14.731
+  lifted = bite_in_wake(1.0, 7.0, 6.0)
+  expect lifted.is_lift() and speed_after(lifted) == 9.318
 }
 
 test "a bite doesn't save a stone that's too slow" {
