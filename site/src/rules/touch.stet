@@ -53,7 +53,11 @@ pub type Touch { pub readonly arrival: Arrival, pub readonly outcome: Outcome }
   claim if @outcome is :skipped(leaving) and @arrival.surface.is_still() {
     energy(leaving) <= energy(@arrival.motion)
   }
-  // In fact nothing but a wake adds speed, and every skip costs some spin.
+  // On any water, only a lift sends the stone off faster than it came, and every lift does.
+  claim if @outcome is :skipped(leaving) {
+    (leaving.speed > @arrival.motion.speed) == (unbitten_speed(@arrival) > @arrival.motion.speed)
+  }
+  // Outside a wake every skip costs speed, and anywhere it costs some spin.
   claim if @outcome is :skipped(leaving) and @arrival.surface.wake == 0.0 {
     leaving.speed < @arrival.motion.speed - 0.1
   }
