@@ -10,14 +10,6 @@ end the camera rises over all its rings, and they play the run back as a tune.
 
 It's written in Stet, whose pages are experimental. It has only been tried in Chromium.
 
-## Open question
-
-**Should a slow stone get the whole bite?** A bite is meant to add 0.4 m/s, but a slow stone loses
-less than that at a skip. At 6 m/s it would leave still water at 6.132 m/s, with more energy than it
-brought, which SPEC.md forbids. So outside a wake the bite is cut short, just enough to keep the proved
-rule that a skip there costs over 0.1 m/s. That begins below 8.7 to 13.3 m/s, depending on the angle.
-The 0.1 could be made smaller without breaking SPEC.md, but a well-held stone would then hardly slow.
-
 ## How to play
 
 | | |
@@ -54,14 +46,18 @@ distance, most skips and most points on each lake. A run that you give up sets n
 
 - A skip bites when the nose is 15° to 25° to the water, the edge is 8° to 15° to the water on either
   side, and there's no chop at all. The bounds are inclusive. A sinking never bites.
-- A bite adds 0.4 m/s, on top of any lift. Outside a wake it adds less if need be, so that the skip
-  still costs just over 0.1 m/s. The stone climbs as any does at its new speed, and its turn and spin
-  don't change. Bites earn no points, and there's no limit to their number.
+- A bite adds 0.4 m/s, and a lift gets all of that. Any other touch in a wake gets less if need be, so
+  that it leaves no faster than it came.
+- Outside a wake a bite is cut short if need be, so that the skip still costs just over 0.1 m/s. That
+  begins below 8.7 to 13.3 m/s, depending on the angle.
+- The stone climbs as any does at its new speed, and its turn and spin don't change. Bites earn no
+  points, and there's no limit to their number.
 - The dial marks the two biting zones, and the word over it is "Bite" in place of "Clean". A bite has
   no color or sound of its own.
-- A touch is a lift only if the wake would have sent the stone off faster without the bite. Its word
-  is then "Wake lift", whether or not it bites, unless its angle is poor. Then the marker is still
-  gold, but the word says how to tip the stone.
+- A bite never makes a lift. A touch is a lift only if the wake would have sent the stone off faster
+  without the bite.
+- A lift's word is "Wake lift", whether or not it bites, unless its angle is poor. Then the marker is
+  still gold, but the word says how to tip the stone.
 
 ### Gates and points
 
@@ -124,8 +120,8 @@ the waves and the boats, what a poor angle costs, what a wake adds, and how a sk
 - Proved: on perfectly still water the energy of its speed and spin never rises. Anywhere but in a
   wake it leaves over 0.1 m/s slower than it came, even if it bites. It leaves from the place and
   height at which it arrived.
-- Not covered: the faint edge of a wake, where the water looks still. A slow stone that bites there
-  does gain energy, and leaves up to about 0.25 m/s faster than it came.
+- Proved: on any water, the faint edge of a wake included, a skip leaves faster than it came just when
+  it's a lift.
 - Proved: steering can't change a hop that has begun, and spin never comes back. If two touches in a
   row are on still water, the stone has less energy at the second.
 - Only tested: that it gains nothing in mid-air or on the way down to a wave, and that the water counts
@@ -133,7 +129,8 @@ the waves and the boats, what a poor angle costs, what a wake adds, and how a sk
 
 **A touch that doesn't bite goes as it did before there were bites, and "Bite" is never a false promise.**
 - Proved: a touch bites just when it's a skip at the bite's angles, with no chop at all. It then leaves
-  0.4 m/s faster than it would have. A slow stone outside a wake gets less, but always something.
+  0.4 m/s faster than it would have. Unless it's a lift, it's held to the speed at which it came in a
+  wake, and to 0.1 m/s less outside one, where it still always gets something.
 - Proved: any other skip gets nothing extra. A bite costs the same spin as before, and its extra speed
   doesn't make a touch a lift.
 - Proved: the word for a touch is "Bite" just when it bites and isn't a lift.

@@ -69,8 +69,8 @@ pub fn Touch.new(arrival: Arrival) -> Touch {
   // A bite adds 0.4 m/s wherever there's room for it. Any other skip gets nothing.
   claim if result.outcome is :skipped(leaving) {
     plain = unbitten_speed(arrival)
-    most = arrival.motion.speed - 0.100001
-    is_room = arrival.surface.wake > 0.0 or plain + 0.4 <= most
+    most = arrival.motion.speed - if arrival.surface.wake > 0.0 { 0.0 } else { 0.100001 }
+    is_room = result.is_lift() or plain + 0.4 <= most
     leaving.speed == if not result.is_bite() { plain } else if is_room { plain + 0.4 } else { most }
   }
 
@@ -197,10 +197,11 @@ fn leaving_speed(arrival: Arrival) -> F64 {
 
   speed = speed_before_bite(arrival)
   if not can_bite(arrival) { return speed }
-  if arrival.surface.wake > 0.0 { return speed + full_bite }
+  if speed > arrival.motion.speed { return speed + full_bite }
 
-  // A slow stone loses less than a full bite, and only a wake may give more than the skip took.
-  min(speed + full_bite, arrival.motion.speed - least_loss)
+  // A slow stone loses less than a full bite, and only a lift may give more than the skip took.
+  loss = if arrival.surface.wake > 0.0 { 0.0 } else { least_loss }
+  min(speed + full_bite, arrival.motion.speed - loss)
 }
 
 fn speed_before_bite(arrival: Arrival) -> F64 {
