@@ -7,7 +7,6 @@ import ../rules/easing { ease }
 import ../rules/vector { Vector }
 import ../rules/water { Water }
 import ./camera { Camera }
-import ./coast { headland }
 import ./palette { Color, Palette, gold }
 import ./ripples { Ripples, walks }
 
@@ -113,7 +112,7 @@ fn Sheet.look_at(self, row: Row, column: Int) -> Look {
     shine: (0.16 + 0.78 * glancing * glancing) * (1.0 - 0.5 * surface.chop),
     crest: surface.wake * surface.height * 6.5 - 0.3,
     foam: surface.chop * (0.3 + surface.height * 9.0),
-    inland: max(place.y - @water.width, -place.y) + headland(place.x, @water.width),
+    inland: @water.inland(place),
     distance: min(row.depth / 800.0, 1.0),
   }
 }

@@ -1,5 +1,7 @@
 import ../rules/boat { Boat }
+import ../rules/lake { Lake }
 import ../rules/patch { Patch }
+import ../rules/run { landed_at }
 import ./camera { Pose, Screen }
 import ./palette { palette_of }
 
@@ -9,13 +11,16 @@ const overhead = Camera(
   Screen { width: 100.0, height: 200.0 },
 )
 
-fn shaded(water: Water) -> List<u8> {
+fn shaded(
+  water: Water,
+  camera: Camera = overhead,
+  palette: Palette = palette_of(:heron),
+) -> List<u8> {
   mirror = List.filled(4 * mirror_width * mirror_height, u8(90))
-  palette = palette_of(:heron)
   shade(new_shader(), Sheet {
     columns: 100,
     rows: 100,
-    camera: overhead,
+    camera,
     palette,
     water,
     seconds: 0.0,
@@ -52,4 +57,28 @@ test "the beach begins at the far shore" {
 
   // Dry sand has a red of about 117.
   expect (red(pixels, 50, 25) - 117).abs() <= 5 and red(pixels, 50, 29) < 90
+}
+
+type Sideways = Int where -1000 <= it <= 1000
+
+test "a stone skips where water is drawn, and nowhere else" (
+  lake: Lake,
+  x: Sideways,
+  is_far: Bool,
+) {
+  // In this light only the land has much red, and the shallows have less than half as much.
+  sand = Color(0xff0000)
+  palette = Palette { ..palette_of(lake), beach: sand, trees: sand, depths: Color(0) }
+  water = Water { width: lake.water.width }
+  for out in [0.5, 4.0, 12.0, 30.0, 90.0] {
+    place = Vector { x: F64(x), y: if is_far { water.width - out } else { out } }
+
+    // The ripples move the edge that's drawn by a few centimeters.
+    if water.inland(place).abs() < 0.2 { continue }
+
+    // This puts the spot in the middle of the bottom half of the water.
+    camera = Camera { ..overhead, place: place - Vector { y: 1.8 }, height: 1.0 }
+    is_drawn_as_land = red(shaded(water, camera: camera, palette: palette), 50, 75) > 200
+    expect landed_at(lake, place.x, place.y).touches.is_empty() == is_drawn_as_land
+  }
 }

@@ -1,9 +1,9 @@
 // The woods and the shingle along both shores.
 import browser
 import math { tau }
+import ../rules/coast { headland }
 import ../rules/vector { Vector }
 import ./camera { Camera }
-import ./coast { headland }
 import ./palette { Palette }
 import ./pen { Pen, scatter }
 

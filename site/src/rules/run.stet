@@ -34,6 +34,8 @@ pub type Run {
   claim every i in 1..@touches.size {
     @touches[i].arrival.millis >= @touches[i - 1].arrival.millis + touch_millis
   }
+  // The stone never skips or sinks on land.
+  claim every touch in @touches { not @water.is_land(touch.arrival.place) }
   // No millisecond of a hop is overlooked, and it's this run's own water that ends it.
   claim @hop.ends_at_first_obstacle(@water)
   // The trail ends with the hop that the stone is on.

@@ -1,10 +1,11 @@
-// The whole reservoir. The rules and the picture both read its surface from here.
+// The whole reservoir. The rules and the picture both read its surface and its edge from here.
 import ./boat { Boat, wake_radius }
+import ./coast { headland }
 import ./patch { Patch }
 import ./surface { Surface }
 import ./vector { Vector }
 
-// The near shore is at y = 0, and the far shore is at y = `width`.
+// The near shore's line is at y = 0, and the far shore's is at y = `width`.
 pub data Water { width: F64, boats: List<Boat> = [], patches: List<Patch> = [] }
 
 pub fn Water.surface_at(self, place: Vector, seconds: F64) -> Surface {
@@ -13,6 +14,13 @@ pub fn Water.surface_at(self, place: Vector, seconds: F64) -> Surface {
   for patch in @patches { surface += patch.surface_at(place, seconds) }
   surface
 }
+
+// Meters from the water's edge, which are negative on the water.
+pub fn Water.inland(self, place: Vector) -> F64 {
+  max(place.y - @width, -place.y) + headland(place.x, @width)
+}
+
+pub fn Water.is_land(self, place: Vector) -> Bool { @inland(place) >= 0.0 }
 
 // Leaves out whatever can't reach the line through two places, which makes that line quicker to
 // draw.

@@ -1,7 +1,7 @@
-import ../rules/easing { ease }
+import ./easing { ease }
 
-// The rules' shores are straight. Far to each side, well beyond the boats, the picture bends
-// them into headlands that close the reservoir. This is how far each shore juts out at `x`.
+// Far to each side, well beyond the boats, the shores bend into headlands that close the reservoir.
+// This is how far each juts out from its straight line at `x`.
 pub fn headland(x: F64, width: F64) -> F64 {
   closing = ease((x.abs() - 200.0) / 700.0)
   if closing == 0.0 { return 0.0 }
