@@ -20,9 +20,9 @@ It's written in Stet, whose pages are experimental. It has only been tried in Ch
 | Esc | Pauses, as leaving the window does. |
 
 The marker on the water is where the stone will touch. It's green for a clean skip, gold for a lift,
-orange for a rough skip and red for a sinking. The dots show the hop after that. The dial shows the
-stone's angle to the water at the marker, so keep its dot near the cross. A violet diamond round the
-marker means that the touch is on a wave's face.
+orange for a rough skip, and red for a sinking or for running aground. The dots show the hop after
+that. The dial shows the stone's angle to the water at the marker, so keep its dot near the cross. A
+violet diamond round the marker means that the touch is on a wave's face.
 
 The next gate has white poles on the water, and a ring on the map. In a small window the map shows the
 water ahead, and slides as the stone goes. "How it works", on the first card and in a pause, explains
@@ -41,6 +41,16 @@ phone's screen, and none after the last gate or once the run is over.
 
 A run plays at half speed, and each lake is the same at every throw. The browser keeps your best
 distance, most skips and most points on each lake. A run that you give up sets no record.
+
+### Land
+
+- Each shore is a straight line for 200 m to either side of the throw, and then bends in as a headland.
+  Land is wherever it's drawn, and rings stop at its edge.
+- Coming down on or beyond the far line is a crossing, and on or behind the near one is coming back.
+- Coming down on land between the two lines is "Run aground". That's no skip, and makes no rings. The
+  run counts its meters, records and ghost as a sinking does, without the 50 points.
+- Meters are counted straight across, to where the run ended, even if the stone had been further.
+- A ghost keeps the path that it was saved with, even an old one that skips over land.
 
 ### The bite
 
@@ -95,7 +105,7 @@ distance, most skips and most points on each lake. A run that you give up sets n
 ## The rules that it keeps
 
 The proofs take the code's formulas as given, and those are only tested: the stone's arc, the shapes of
-the waves and the boats, what a poor angle costs, what a wake adds, and how a skip turns and climbs.
+the waves, the boats and the coast, what a poor angle costs, what a wake adds, and how a skip turns and climbs.
 
 **A skip or a sinking is decided by the stone's speed and its angle to the water at that exact spot.**
 - Proved: a touch is a skip just when the nose is between 0° and 45° to the water, the edge is within
@@ -139,12 +149,11 @@ the waves and the boats, what a poor angle costs, what a wake adds, and how a sk
   old ghost keeps its path.
 
 **A run's ending is what the stone met.**
-- Proved: a run ends when the stone sinks, hits a boat or comes down on a shore, and at no other time.
+- Proved: a run ends when the stone sinks, hits a boat or comes down on land, and at no other time.
   The ending says which, and only a stone on the far shore is credited with the whole lake.
-- Not covered: the headlands. The proof's shores are two straight lines, but from 200 m to either side
-  the land is drawn further out, and a stone skips over it. That's an open bug, in REVIEWS.md.
-- Only tested: that the boat it can hit is the one that's drawn, the meters of a shorter run, the count
-  of lifts, and the words on the card.
+- Proved: no touch is on land, so the stone never skips or sinks there.
+- Only tested: that the land and the boats that it meets are those that are drawn, the meters of a
+  shorter run, the count of lifts, and the words on the card.
 
 **The run ends with a view of all its rings.**
 - Proved: drawing a frame calls the code that draws a touch's rings, for every touch.
@@ -184,7 +193,8 @@ the waves and the boats, what a poor angle costs, what a wake adds, and how a sk
 
 **The marker tells the truth about the coming touch.**
 - Proved: the forecast behind it has the place, the water and the speed that the touch will have. It
-  says "sinking" just when the stone's present tilt would sink it.
+  says "sinking" just when the stone's present tilt would sink it. A hop that will run aground gets
+  the same color.
 - Only tested: that the marker is drawn there, in that color.
 
 The controls, the figures, the map and the arrow are only tested, though it's proved that the arrow
@@ -198,7 +208,7 @@ In site/src:
 - rules/ is the physics, the lakes, the gates, the records and the ghosts, with no vars or views. Start
   at run.stet.
 - picture/ draws the canvas. shading.stet works out the water a pixel at a time, as Wasm, from the
-  same surface that the stone meets. The finest ripples and the distant headlands are just for show.
+  same surface and coast that the stone meets. The finest ripples are just for show.
 - game.stet has the state, stage.stet the frame loop, and app.stet the page.
 
 The page uses Stet's look and icons, and widgets/dialog for "How it works". The cards don't use that,

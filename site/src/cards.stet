@@ -126,6 +126,7 @@ view Figure(label: Str, count: Int, best: Int) {
 table words_for(ending: Ending) -> (Str, Str) {
   :crossed           => ("All the way across!", "It clattered onto the far shore.")
   :came_back         => ("Back where it began", "It carved right round to your own shore.")
+  :ran_aground       => ("Run aground", "It came down on a headland. The shores bend in at the sides.")
   :hit_boat          => ("Clonk", "It hit a boat. The wake is behind the lamp.")
   :sank(:nose_first) => ("It dug in", "Keep the nose above the water, and higher on a wave's face.")
   :sank(:too_steep)  => ("It stalled", "The nose was too high, and the stone slapped to a stop.")

@@ -6,10 +6,10 @@ import ./play { Play }
 import ./rules/tilt { Tilt }
 
 // Every frame has to be drawn, so the tests use few of them, in a small window.
-pub fn open_game(width: Int = 700, height: Int = 540) -> BrowserTab {
+pub fn open_game(width: Int = 700, height: Int = 540, frame_rate: Int = 5) -> BrowserTab {
   tab = open_blank_tab()
   tab.resize(width, height)
-  tab.set_frame_rate(5)
+  tab.set_frame_rate(frame_rate)
   tab.visit("/")
 
   // This is a whole number of frames, so a twin that takes steps of 200 ms keeps the page's time.

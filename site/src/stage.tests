@@ -4,7 +4,8 @@ import ./picture/camera { Point }
 import ./picture/overview { result_height }
 import ./picture/splashes { expect_a_ring_round_every_touch }
 import ./play { Play }
-import ./playing { open_game }
+import ./playing { camera_of, color_at, distance, open_game, pass_frames }
+import ./rules/ghosts { read_ghosts }
 import ./rules/lake { Lake }
 import ./rules/pilots { Pilot }
 import ./rules/tilt { Tilt }
@@ -23,20 +24,50 @@ fn hold(tab: BrowserTab, before: F64, now: F64, less: Str, more: Str) {
   }
 }
 
-// The pilot flies a twin of the run, and presses the same keys on the page.
-fn fly_alongside(tab: BrowserTab, pilot: Pilot) -> Play {
-  var twin = Play(Lake.heron), held = Tilt {}
-  tab.click("Throw")
-  while twin.run.ending is none {
+// The pilot flies a twin of the run, and presses the same keys on the page, until it's on a hop
+// that will end the run or it has sunk.
+fn fly_alongside(tab: BrowserTab, lake: Lake, pilot: Pilot, frame: Duration) -> Play {
+  var twin = Play(lake), held = Tilt {}
+  while twin.run.forecast() is not none {
     push = pilot.push(twin.run)
     hold(tab, held.nose, push.nose, "down", "up")
     hold(tab, held.edge, push.edge, "left", "right")
     held = push
-    wait(200ms)
-    twin.advance(0.2, push)
+    wait(frame)
+    twin.advance(F64(frame.ms()) / 1000.0, push)
   }
 
   twin
+}
+
+test "a stone that strays along the shore gets a red marker, runs aground and is recorded" {
+  set_time_limit(12m)
+  tab = open_game(frame_rate: 10)
+  for button in [css(".lake.long"), "Throw"] { tab.click(button) }
+
+  // The woods are slow to draw from so near, so most of the run is in a tiny window.
+  tab.resize(40, 30)
+  var twin = fly_alongside(tab, :long, :straying, 100ms)
+  tab.resize(700, 540)
+  wait(100ms)
+  twin.advance(0.1, Tilt {})
+  landing = twin.run.hop.arc.place_at(twin.run.hop.end)
+  expect twin.run.ending is none and twin.run.hop.obstacle == :headland
+  camera = camera_of(tab, twin)
+  for spoke in [camera.ahead.turned_right(), -camera.ahead.turned_right()] {
+    expect distance(color_at(tab, camera.project(landing + spoke * 0.55)), "#ff4d5e") < 30
+  }
+
+  skips = twin.run.skips()
+  pass_frames(edit twin, 12)
+  expect tab.texts(css("h2")) == ["Run aground"] and twin.run.touches.size == skips
+
+  // It passed one gate and carved the next, for 10 and 40 points.
+  expect tab.texts(css(".count"))[..4] == ["50", "2", "65", "18"]
+  expect twin.run.course.earnings()[..2] == [10, 40]
+  expect tab.stored(:local, "records") == `{"bests":{"long":{"meters":18,"skips":65,"points":50}}}`
+  ghosts = read_ghosts(tab.stored(:local, "ghosts") else "")
+  expect ghosts?.on("long")?.millis == twin.run.millis
 }
 
 // A buoy covers what's within 4 pixels of it. If a glow's middle is under one, this is the nearest
@@ -57,7 +88,8 @@ fn beside_buoy(camera: Camera, at: Point) -> Point? {
 test "a good pilot crosses by the keys, sees every touch light up, and goes on to the next lake" {
   set_time_limit(12m)
   tab = open_game(width: 700, height: 540)
-  var twin = fly_alongside(tab, :hunting)
+  tab.click("Throw")
+  var twin = fly_alongside(tab, :heron, :hunting, 200ms)
   screen = Screen { width: 700.0, height: 540.0 }
   var seen = 0
   while seen < twin.run.touches.size {

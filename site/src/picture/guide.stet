@@ -15,12 +15,20 @@ const marker_radius = 0.55
 const diamond_reach = 1.0
 const millis_between_dots = 36
 
+// Where the marker goes, and its color. A hop that ends on a boat or a shore has none.
+fn marker_of(run: Run) -> (Arrival, Outlook)? {
+  claim if run.hop.obstacle == :headland { result is some((_, :sink)) }
+
+  if run.hop.obstacle == :headland { return (run.hop.arrival(run.water, run.stone.tilt), :sink) }
+  run.forecast().map(touch => (touch.arrival, outlook_of(touch)))
+}
+
 pub fn draw_guide(pen: Pen, camera: Camera, run: Run) {
-  touch = run.forecast() else return
-  color = outlook_of(touch).color
-  (place, height) = (touch.arrival.place, touch.arrival.surface.height)
-  if touch.outcome is :skipped(leaving) {
-    draw_next_hop(pen, camera, run, Hop.after(touch.arrival, leaving, run.water), color)
+  (arrival, outlook) = marker_of(run) else return
+  (place, height, color) = (arrival.place, arrival.surface.height, outlook.color)
+  pen.stroke_style = color
+  if run.forecast()?.outcome is some(:skipped(leaving)) {
+    draw_next_hop(pen, camera, run, Hop.after(arrival, leaving, run.water), color)
   }
 
   pen.fill_style = color
@@ -39,8 +47,8 @@ pub fn draw_guide(pen: Pen, camera: Camera, run: Run) {
 
 // This goes over the stone, which would otherwise hide the marker just before each touch.
 pub fn draw_marker_rim(pen: Pen, camera: Camera, run: Run) {
-  touch = run.forecast() else return
-  draw_rim(pen, camera, touch.arrival, outlook_of(touch))
+  (arrival, outlook) = marker_of(run) else return
+  draw_rim(pen, camera, arrival, outlook)
 }
 
 // A spot on a wave's face has the diamond of a carved gate round it.
@@ -76,7 +84,7 @@ fn draw_next_hop(pen: Pen, camera: Camera, run: Run, hop: Hop, color: Str) {
 fn best_outlook(obstacle: Obstacle, arrival: Arrival) -> Outlook {
   match obstacle {
     :far_shore => :clean
-    :near_shore | :boat => :sink
+    :near_shore | :headland | :boat => :sink
     :water => outlook_of(Touch(Arrival {
       ..arrival,
       tilt: arrival.water_tilt() + Tilt { nose: best_nose },

@@ -40,7 +40,7 @@ pub fn draw_scene(
       if play.run.millis > 0 { draw_marker_rim(pen, camera, play.run) }
       draw_arrow(pen, camera, play.run)
     }
-    some(:crossed | :came_back) => draw_pebble(pen, camera, palette, play.run, 0.0)
+    some(:crossed | :came_back | :ran_aground) => draw_pebble(pen, camera, palette, play.run, 0.0)
     some(:sank(_) | :hit_boat) => return
   }
 }

@@ -79,6 +79,6 @@ test "a stone skips where water is drawn, and nowhere else" (
     // This puts the spot in the middle of the bottom half of the water.
     camera = Camera { ..overhead, place: place - Vector { y: 1.8 }, height: 1.0 }
     is_drawn_as_land = red(shaded(water, camera: camera, palette: palette), 50, 75) > 200
-    expect landed_at(lake, place.x, place.y).touches.is_empty() == is_drawn_as_land
+    expect landed_at(water, place.x, place.y).touches.is_empty() == is_drawn_as_land
   }
 }

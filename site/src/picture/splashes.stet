@@ -55,7 +55,7 @@ fn draw_rings_of(pen: Pen, camera: Camera, palette: Palette, play: Play, index: 
     pen.stroke_style = color.css(0.9 * (1.0 - share.pow(2.0 + 2.0 * play.hindsight())))
     pen.begin_path()
     trace_line(pen, ring(place, reach * share.pow(1.5)).map(rim => {
-      if 0.0 < rim.y < play.run.water.width { camera.project(rim, height: height) } else { none }
+      if play.run.water.is_land(rim) { none } else { camera.project(rim, height: height) }
     }))
 
     pen.stroke()

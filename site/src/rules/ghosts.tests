@@ -126,3 +126,13 @@ test "an old ghost flies the path that it always did, though its skip would now 
   arc = ghosts.on("heron")?.arc_at(1274) else panic("it flies until then")
   expect (arc.place_at(1274) - Vector { x: 0.593118, y: 18.771051 }).length() < 1e-6
 }
+
+// Its one skip is on a headland of Long Water, where a stone could once skip.
+const inland_ghost = `{"lakes":{"long":{"points":0,"meters":18,"millis":2021,"trail":{"arcs":[{"start":0,"from":{"x":0,"y":0},"height":0.9,"motion":{"speed":15,"heading":0,"climb":9,"spin":1}},{"start":1000,"from":{"x":300,"y":18},"height":0,"motion":{"speed":10,"heading":90,"climb":30,"spin":0.5}}]}}}}`
+
+test "an old ghost keeps its path over land" {
+  ghosts = read_ghosts(inland_ghost) else panic("it's JSON")
+  place = ghosts.on("long")?.arc_at(2000)?.place_at(2000) else panic("it flies until then")
+  expect (place - Vector { x: 308.660254, y: 18.0 }).length() < 1e-6
+  expect Lake.long.water.is_land(place)
+}

@@ -11,7 +11,8 @@ const gravity = 9.8
 // A touch lasts this long, so the stone can't come down on the water again any sooner.
 pub const touch_millis = 60
 
-pub type Obstacle = water | far_shore | near_shore | boat
+// A shore is what's on or beyond its straight line, and a headland is any land between the two lines.
+pub type Obstacle = water | far_shore | near_shore | headland | boat
 
 // The rules count time in whole milliseconds from the throw, so a run goes the same way at any
 // frame rate.
@@ -62,18 +63,22 @@ pub fn Arc.obstacle_at(self, millis: Int, water: Water) -> Obstacle? {
   }
 
   spec is_up = @height_at(millis) > water.surface_at(spot, to_seconds(millis)).height
+  spec is_between = not (spot.y <= 0.0 or spot.y >= water.width)
   claim match result {
     none => is_up and not is_in_boat
     some(:boat) => is_in_boat
     some(:far_shore) => not is_in_boat and not is_up and spot.y >= water.width
     some(:near_shore) => not is_in_boat and not is_up and spot.y <= 0.0
-    some(:water) => not is_in_boat and not is_up and not (spot.y <= 0.0 or spot.y >= water.width)
+    some(:headland) => not is_in_boat and not is_up and is_between and water.is_land(spot)
+    some(:water) => not is_in_boat and not is_up and is_between and not water.is_land(spot)
   }
 
   (place, height, seconds) = (@place_at(millis), @height_at(millis), to_seconds(millis))
   if water.boats.any(boat => boat.is_hit(place, height, seconds)) { return :boat }
   if height > water.surface_at(place, seconds).height { return none }
-  if place.y >= water.width { :far_shore } else if place.y <= 0.0 { :near_shore } else { :water }
+  if place.y >= water.width { return :far_shore }
+  if place.y <= 0.0 { return :near_shore }
+  if water.is_land(place) { :headland } else { :water }
 }
 
 pub type Hop { pub readonly arc: Arc, pub readonly end: Int, pub readonly obstacle: Obstacle }

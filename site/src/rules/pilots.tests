@@ -7,8 +7,8 @@ import ./tilt { Tilt }
 import ./vector { Vector }
 
 // `level` keeps a good angle to the water and goes straight. `hunting` also steers for the wakes,
-// and `racing` for the gates.
-pub type Pilot = idle | level | hunting | racing
+// and `racing` for the gates. `straying` turns right, and follows the near shore on bites.
+pub type Pilot = idle | level | hunting | racing | straying
 
 pub fn fly(lake: Lake, pilot: Pilot, reaction_millis: Int = 70) -> Run {
   var run = Run(lake.water, gates: lake.gates)
@@ -35,9 +35,12 @@ pub fn Pilot.push(self, run: Run) -> Tilt {
     :racing => run.course.next_gate()
         .map(gate => (gate.middle + Vector { y: 6.0 } - coming.arrival.place).heading())
       else 0.0
+    :straying => Vector { x: 60.0, y: 6.0 - coming.arrival.place.y }.heading()
   }
 
-  wanted = Tilt { nose: 21.0, edge: (course - run.heading()).clamp(-16.0, 16.0) }
+  turn = course - run.heading()
+  edge = if self == :straying { 11.5 * turn.sign() } else { turn.clamp(-16.0, 16.0) }
+  wanted = Tilt { nose: 21.0, edge }
   error = wanted - coming.arrival.angle_to_water() - run.stone.tipping * 0.12
   Tilt { nose: key_for(error.nose), edge: key_for(error.edge) }
 }

@@ -18,7 +18,7 @@ const throw = Arc {
 
 const crossing_points = 50
 
-pub type Ending = sank(Fault) | crossed | came_back | hit_boat
+pub type Ending = sank(Fault) | crossed | came_back | ran_aground | hit_boat
 
 pub type Run {
   pub readonly water: Water,
@@ -56,6 +56,7 @@ pub type Run {
     @millis == @hop.end and match ending {
       :crossed => @hop.obstacle == :far_shore
       :came_back => @hop.obstacle == :near_shore
+      :ran_aground => @hop.obstacle == :headland
       :hit_boat => @hop.obstacle == :boat
       :sank(fault) => @hop.obstacle == :water
         and @touches.last() is some(last)
@@ -134,7 +135,7 @@ pub fn Run.tick(edit self, push: Tilt) {
     }
   }
 
-  // A boat or a shore ends the run at once, and nothing ends it in the air.
+  // A boat or land ends the run at once, and nothing ends it in the air.
   claim if was_flying and not meets_water { (@ending is none) == (met is none) }
 
   // Gates are decided by where the stone now is, even as the run ends. What carves one is the touch
@@ -163,6 +164,7 @@ pub fn Run.tick(edit self, push: Tilt) {
   match @hop.obstacle {
     :far_shore => @ending = :crossed
     :near_shore => @ending = :came_back
+    :headland => @ending = :ran_aground
     :boat => @ending = :hit_boat
     :water => {
       touch = Touch(@hop.arrival(@water, @stone.tilt))

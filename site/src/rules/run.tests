@@ -88,13 +88,9 @@ test "a stone that comes back to its own shore has gone no distance" {
 }
 
 // The throw's own hop, moved so that it comes down at this spot. A stone left alone is well held.
-pub fn thrown_at(lake: Lake, x: F64, y: F64) -> Run {
+pub fn landed_at(water: Water, x: F64, y: F64) -> Run {
   arc = Arc { ..throw, from: Vector { x, y: y - 10.83 } }
-  Run { ..Run(lake.water), hop: Hop(arc, lake.water), trail: Trail(arc) }
-}
-
-pub fn landed_at(lake: Lake, x: F64, y: F64) -> Run {
-  var run = thrown_at(lake, x, y)
+  var run = Run { ..Run(water), hop: Hop(arc, water), trail: Trail(arc) }
   while run.ending is none and run.touches.is_empty() { run.tick(Tilt {}) }
   run
 }
@@ -103,18 +99,20 @@ test "a stone that comes down on a headland stops there, with no skip and no poi
   // On Long Water, 300 m to the right, the land reaches 19.4 m from each shore's line.
   (lake, x, y, meters) =
     each((Lake.long, 300.0, 18.5, 18), (Lake.long, 300.0, 410.5, 410), (Lake.heron, -300.0, 7.5, 7))
-  run = landed_at(lake, x, y)
-  expect run.touches.is_empty() and run.ending is not none
+  run = landed_at(lake.water, x, y)
+  expect run.touches.is_empty() and run.ending == :ran_aground
   expect run.meters() == meters and run.skips() == 0 and run.points() == 0
 }
 
 test "a stone skips on the water just off a headland, or just short of where one begins" {
-  expect landed_at(:long, 300.0, 21.0).skips() == 1 and landed_at(:heron, -300.0, 9.5).skips() == 1
-  for lake in Lake.all { expect landed_at(lake, 199.0, 1.0).skips() == 1 }
+  expect landed_at(Lake.long.water, 300.0, 21.0).skips() == 1
+    and landed_at(Lake.heron.water, -300.0, 9.5).skips() == 1
+  for lake in Lake.all { expect landed_at(lake.water, 199.0, 1.0).skips() == 1 }
 }
 
 test "on or beyond a shore's line, a headland makes no difference to the ending" {
-  (crossed, returned) = (landed_at(:long, 300.0, 420.001), landed_at(:long, 300.0, -0.001))
+  (crossed, returned) =
+    (landed_at(Lake.long.water, 300.0, 420.001), landed_at(Lake.long.water, 300.0, -0.001))
   expect crossed.ending == :crossed and crossed.meters() == 420 and crossed.points() == 50
   expect returned.ending == :came_back and returned.meters() == 0
 }
