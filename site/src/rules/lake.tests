@@ -1,4 +1,4 @@
-import ./boat { wake_radius }
+import ./boat { Band, wake_radius }
 import ./hop { to_seconds }
 import ./pilots { Pilot, fly, push_toward }
 import ./run { Run }
@@ -16,6 +16,28 @@ test "a stone that goes straight makes a fair start, but never gets across" {
   lake = each(Lake.heron, Lake.ferry, Lake.long)
   run = fly(lake, each(Pilot.idle, Pilot.level))
   expect run.skips() >= 10 and run.ending != :crossed
+}
+
+pub fn expect_boats_afloat(water: Water, seconds: F64) {
+  for boat in water.boats {
+    for spoke in Band.rail.spokes(boat.bow) {
+      expect not water.is_land(boat.place(seconds) + spoke)
+    }
+  }
+}
+
+test "every boat is wholly on the water late in a long run" {
+  for lake in Lake.all {
+    for seconds in [155.0, 400.0, 3600.0] { expect_boats_afloat(lake.water, seconds) }
+  }
+}
+
+test "for a run's first 120 s, every boat sails straight on at 1.3 m/s" (lake: Lake, share: u8) {
+  for seconds in [120.0 * F64(share) / 255.0, 120.0] {
+    for boat in lake.water.boats {
+      expect boat.place(seconds) == boat.start + boat.bow * (1.3 * seconds)
+    }
+  }
 }
 
 // Simulated runs last up to 64 s, and the boats then coast for up to 10 s more. The rest is
