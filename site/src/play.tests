@@ -1,6 +1,7 @@
 import ./picture/camera { Camera, Screen }
-import ./rules/lake { Lake }
+import ./rules/lake { Lake, expect_boats_afloat }
 import ./rules/pilots { Pilot, fly }
+import ./rules/run { ended_at }
 
 fn played(frames_a_second: Int) -> Run {
   var play = Play(Lake.heron)
@@ -37,4 +38,16 @@ test "the ghost keeps its own time to its own end, and changes nothing in the ru
   expect play.run == alone.run
   play.advance(0.002, push)
   expect play.ghost_spot() is none
+}
+
+test "every boat stays afloat in the last view, however late the run ended" (
+  lake: Lake,
+  late: u32,
+) {
+  for millis in [120_000, 155_000, 400_000, 3_600_000, Int(late)] {
+    for seconds_since_end in [0.0, 3.0, 30.0, 3600.0] {
+      play = Play { ..Play(lake), run: ended_at(lake.water, millis), seconds_since_end }
+      expect_boats_afloat(lake.water, play.water_seconds())
+    }
+  }
 }

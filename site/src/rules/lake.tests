@@ -32,6 +32,10 @@ test "every boat is wholly on the water late in a long run" {
   }
 }
 
+test "no boat is ever on land, however long a run lasts" (lake: Lake, millis: u32) {
+  expect_boats_afloat(lake.water, to_seconds(millis))
+}
+
 test "for a run's first 120 s, every boat sails straight on at 1.3 m/s" (lake: Lake, share: u8) {
   for seconds in [120.0 * F64(share) / 255.0, 120.0] {
     for boat in lake.water.boats {
@@ -40,14 +44,14 @@ test "for a run's first 120 s, every boat sails straight on at 1.3 m/s" (lake: L
   }
 }
 
-// Simulated runs last up to 64 s, and the boats then coast for up to 10 s more. The rest is
-// room for a player who draws a run out with bites.
-const longest_seconds = 120
+// By then the boats have stopped.
+const longest_seconds = 140
 
 test "the water along both shores stays still for as long as a run lasts" {
   water = each(Lake.heron, Lake.ferry, Lake.long).water
   for seconds in 0..=longest_seconds {
-    for x in -160..160 {
+    expect_boats_afloat(water, F64(seconds))
+    for x in -260..260 {
       for y in [0.0, water.width] {
         expect water.surface_at(Vector { x: F64(x), y }, F64(seconds)).is_still()
       }

@@ -95,6 +95,12 @@ pub fn landed_at(water: Water, x: F64, y: F64) -> Run {
   run
 }
 
+// A run that comes back to its own shore just after this moment.
+pub fn ended_at(water: Water, millis: Int) -> Run {
+  hop = Hop(Arc { ..throw, start: millis, from: Vector { y: -1.0 }, height: -1.0 }, water)
+  Run { ..Run(water), millis: hop.end, hop, ending: :came_back }
+}
+
 test "a stone that comes down on a headland stops there, with no skip and no points" {
   // On Long Water, 300 m to the right, the land reaches 19.4 m from each shore's line.
   (lake, x, y, meters) =
