@@ -42,7 +42,7 @@ phone's screen, and none after the last gate or once the run is over.
 A run plays at half speed, and each lake is the same at every throw. The browser keeps your best
 distance, most skips and most points on each lake. A run that you give up sets no record.
 
-### Land
+### Land and boats
 
 - Each shore is a straight line for 200 m to either side of the throw, and then bends in as a headland.
   Land is wherever it's drawn, and rings stop at its edge.
@@ -51,6 +51,8 @@ distance, most skips and most points on each lake. A run that you give up sets n
   run counts its meters, records and ghost as a sinking does, without the 50 points.
 - Meters are counted straight across, to where the run ended, even if the stone had been further.
 - A ghost keeps the path that it was saved with, even an old one that skips over land.
+- A run has no time limit. The boats sail for 120 s of the stone's time, and then coast to a stop over
+  8 s, clear of any land. A boat that has stopped keeps its wake, which still lifts.
 
 ### The bite
 
@@ -154,6 +156,11 @@ the waves, the boats and the coast, what a poor angle costs, what a wake adds, a
 - Proved: no touch is on land, so the stone never skips or sinks there.
 - Only tested: that the land and the boats that it meets are those that are drawn, the meters of a
   shorter run, the count of lifts, and the words on the card.
+
+**No boat sails onto land.**
+- Proved: a boat sails at a steady speed for 120 s, and from 128 s on it stays 161.2 m from its start.
+- Only tested: that each lake's boats are on the water until then and where they stop, in a run and in
+  its last view.
 
 **The run ends with a view of all its rings.**
 - Proved: drawing a frame calls the code that draws a touch's rings, for every touch.

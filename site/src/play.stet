@@ -62,7 +62,7 @@ pub fn Play.advance(edit self, seconds: F64, push: Tilt) {
   @followed_height += (@run.height() - @followed_height) * (1.0 - (-3.0 * seconds).exp())
 }
 
-// After the run the boats coast to a stop, so that none ever sails up a beach.
+// After the run, the boats and the waves coast to a stop.
 pub fn Play.water_seconds(self) -> F64 {
   to_seconds(@run.millis) + 10.0 * (slow_motion * @seconds_since_end / 10.0).tanh()
 }

@@ -7,6 +7,10 @@ pub const hull_length = 4.6
 const hull_width = 1.7
 const boat_speed = 1.3
 
+// A run can last any time, so a boat sails for only so long, and then coasts to a stop.
+const sailing_seconds = 120.0
+const coasting_seconds = 8.0
+
 // Outlines from above, with the bow toward y, in shares of half the boat's width and length. Each
 // goes clockwise, and has no dents.
 const hull: List<(F64, F64)> = [
@@ -46,7 +50,16 @@ const spread_cosine = (8.0 / 9.0).sqrt()
 // `bow` is a direction, of length 1.
 pub data Boat { start: Vector, bow: Vector }
 
-pub fn Boat.place(self, seconds: F64) -> Vector { @start + @bow * (boat_speed * seconds) }
+pub fn Boat.place(self, seconds: F64) -> Vector { @start + @bow * meters_sailed(seconds) }
+
+fn meters_sailed(seconds: F64) -> F64 {
+  claim if seconds <= 120.0 { result == 1.3 * seconds }
+  claim if seconds >= 128.0 { result == 1.3 * 124.0 }
+
+  if seconds <= sailing_seconds { return boat_speed * seconds }
+  coasted = min(seconds - sailing_seconds, coasting_seconds)
+  boat_speed * (sailing_seconds + coasted - coasted * coasted / (2.0 * coasting_seconds))
+}
 
 pub fn Boat.is_hit(self, place: Vector, height: F64, seconds: F64) -> Bool {
   offset = place - @place(seconds)

@@ -27,6 +27,12 @@ test "a wake has a crest along each arm of its V, and follows its boat" {
   expect at(-40.0, y).is_still()
 }
 
+test "after 120 s a boat slows steadily, and stops 5.2 m further on with its wake behind it" {
+  places = [119.0, 120.0, 122.0, 124.0, 126.0, 128.0, 3600.0].map(it => eastbound.place(it).x)
+  expect places.map(x => x.round_to(3)) == [154.7, 156.0, 158.275, 159.9, 160.875, 161.2, 161.2]
+  expect at(161.2 - 20.0, 57.07, seconds: 3600.0).height.is_near(0.17, 0.001)
+}
+
 test "no wake reaches outside its circle" (x: i8, y: i8) {
   place = Vector { x: F64(x) / 3.0, y: 50.0 + F64(y) / 5.0 }
   is_inside = (place - eastbound.wake_middle(2.0)).length() < wake_radius
