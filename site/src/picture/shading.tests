@@ -15,17 +15,10 @@ fn shaded(
   water: Water,
   camera: Camera = overhead,
   palette: Palette = palette_of(:heron),
+  seconds: F64 = 0.0,
 ) -> List<u8> {
   mirror = List.filled(4 * mirror_width * mirror_height, u8(90))
-  shade(new_shader(), Sheet {
-    columns: 100,
-    rows: 100,
-    camera,
-    palette,
-    water,
-    seconds: 0.0,
-    mirror,
-  })
+  shade(new_shader(), Sheet { columns: 100, rows: 100, camera, palette, water, seconds, mirror })
 }
 
 fn red(pixels: [u8], x: Int, y: Int) -> Int { pixels[4 * (100 * y + x)] }
@@ -80,5 +73,24 @@ test "a stone skips where water is drawn, and nowhere else" (
     camera = Camera { ..overhead, place: place - Vector { y: 1.8 }, height: 1.0 }
     is_drawn_as_land = red(shaded(water, camera: camera, palette: palette), 50, 75) > 200
     expect landed_at(water, place.x, place.y).touches.is_empty() == is_drawn_as_land
+  }
+}
+
+type Altitude = Int where 2 <= it <= 80
+type Percent = Int where -100 <= it <= 50
+
+test "every pixel of the water is painted, from any camera" (
+  lake: Lake,
+  height: Altitude,
+  horizon: Percent,
+  heading: i16,
+  seconds: u8,
+) {
+  // A pixel starts out white, which no water is under this gray sky.
+  for boat in lake.water.boats[..2] {
+    place = boat.wake_middle(F64(seconds)) - Vector.toward(F64(heading)) * F64(height)
+    pose = Pose { place, height: F64(height), heading: F64(heading), horizon: F64(horizon) / 100.0 }
+    pixels = shaded(lake.water, camera: Camera(pose, overhead.screen), seconds: F64(seconds))
+    expect not pixels.chunks(4).any(pixel => pixel.all(part => part == 255))
   }
 }
