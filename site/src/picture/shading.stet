@@ -40,9 +40,12 @@ export fn shade(shader: Shader, sheet: Sheet) -> List<u8> {
   var pixels = List.filled(4 * sheet.columns * sheet.rows, u8(255))
   var painted_from = List.filled(sheet.columns, sheet.rows)
 
-  // This starts below the screen, since a trough there would otherwise leave a gap.
-  for index in reverse 0..sheet.rows + sheet.rows / 6 {
+  // Waves move pixels in from beyond each edge. So this starts below the screen, and goes on above
+  // it until no gap is left.
+  var index = sheet.rows + sheet.rows / 6 - 1
+  while painted_from.any(top => top > 0) and sheet.below_horizon(index) > 0.0 {
     sheet.shade_row(sheet.row(index), shader.ripples, edit painted_from, edit pixels)
+    index -= 1
   }
 
   pixels
@@ -52,8 +55,7 @@ export fn shade(shader: Shader, sheet: Sheet) -> List<u8> {
 data Row { depth: F64, left: Vector, step: Vector, water: Water }
 
 fn Sheet.row(self, index: Int) -> Row {
-  y = @camera.water_top() + (F64(index) + 0.5) * @row_height()
-  depth = @camera.height * @camera.focal_length / (y - @camera.horizon)
+  depth = @camera.height * @camera.focal_length / @below_horizon(index)
   (left, right) = (@camera.place_at(0.0, depth), @camera.place_at(@camera.screen.width, depth))
   Row {
     depth,
@@ -61,6 +63,11 @@ fn Sheet.row(self, index: Int) -> Row {
     step: (right - left) / F64(@columns),
     water: @water.along(left, right, @seconds),
   }
+}
+
+// How far down from the horizon a row's middle is, on the screen.
+fn Sheet.below_horizon(self, index: Int) -> F64 {
+  @camera.water_top() + (F64(index) + 0.5) * @row_height() - @camera.horizon
 }
 
 fn Sheet.row_height(self) -> F64 { (@camera.screen.height - @camera.water_top()) / F64(@rows) }
