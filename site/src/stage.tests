@@ -1,6 +1,5 @@
 // Whole runs, played through the page.
 import test_tabs { BrowserTab, css, wait }
-import ./picture/camera { Point }
 import ./picture/overview { result_height }
 import ./picture/splashes { expect_a_ring_round_every_touch }
 import ./play { Play }
@@ -9,7 +8,6 @@ import ./rules/ghosts { read_ghosts }
 import ./rules/lake { Lake }
 import ./rules/pilots { Pilot }
 import ./rules/tilt { Tilt }
-import ./rules/vector { Vector }
 
 with test_tabs
 
@@ -70,21 +68,6 @@ test "a stone that strays along the shore gets a red marker, runs aground and is
   expect ghosts?.on("long")?.millis == twin.run.millis
 }
 
-// A buoy covers what's within 4 pixels of it. If a glow's middle is under one, this is the nearest
-// point that shows, where the glow is a little fainter.
-fn beside_buoy(camera: Camera, at: Point) -> Point? {
-  for place in Lake.heron.gates.flat_map(gate => [gate.left(), gate.right()]) {
-    buoy = camera.project(place) else continue
-    away = Vector { x: at.x - buoy.x, y: at.y - buoy.y }
-    if away.length() < 4.0 {
-      offset = away * (4.0 / away.length())
-      return Point { ..at, x: buoy.x + offset.x, y: buoy.y + offset.y }
-    }
-  }
-
-  none
-}
-
 test "a good pilot crosses by the keys, sees every touch light up, and goes on to the next lake" {
   set_time_limit(12m)
   tab = open_game(width: 700, height: 540)
@@ -101,11 +84,7 @@ test "a good pilot crosses by the keys, sees every touch light up, and goes on t
       arrival = twin.run.touches[seen].arrival
       camera = Camera(pose_for(twin, screen, false), screen)
       at = camera.project(arrival.place, height: arrival.surface.height) else panic("it's in view")
-      match beside_buoy(camera, at) {
-        none => expect tab.color_at(css("canvas"), at.x, at.y).r > 170
-        some(beside) => expect tab.color_at(css("canvas"), beside.x, beside.y).r > 140
-      }
-
+      expect tab.color_at(css("canvas"), at.x, at.y).r > 170
       seen += 1
     }
   }
