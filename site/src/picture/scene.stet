@@ -26,7 +26,6 @@ pub fn draw_scene(
   backdrop.draw(pen, camera, palette.in_hindsight(play.hindsight()), play, detail)
   draw_gate_lines(pen, camera, play.run)
   draw_rings(pen, camera, palette, play)
-  draw_replay(pen, camera, palette, play)
   draw_boats(pen, camera, palette, play.run.water, play.water_seconds())
   draw_gates(pen, camera, play.run)
   draw_spray(pen, camera, palette, play)
@@ -41,6 +40,9 @@ pub fn draw_scene(
       draw_arrow(pen, camera, play.run)
     }
     some(:crossed | :came_back | :ran_aground) => draw_pebble(pen, camera, palette, play.run, 0.0)
-    some(:sank(_) | :hit_boat) => return
+    some(:sank(_) | :hit_boat) => {}
   }
+
+  // This goes over everything, so that a touch lights up even under a buoy or a boat.
+  draw_replay(pen, camera, palette, play)
 }
