@@ -115,3 +115,19 @@ function spotOfButton(name) {
   const box = button.getBoundingClientRect(), spot = [box.x + box.width / 2, box.y + box.height / 2]
   return button.contains(document.elementFromPoint(...spot)) ? spot : null
 }
+
+function fontSizes(selector) {
+  return [...piecesOf(selector)].filter(piece => piece.shape instanceof Range)
+    .map(piece => [piece.name, parseFloat(getComputedStyle(piece.element).fontSize)])
+}
+
+// Puts these words in place of those that the matching elements begin with, if there are any.
+function reword(selector, words) {
+  for (const element of document.querySelectorAll(selector)) {
+    const walker = document.createTreeWalker(element, NodeFilter.SHOW_TEXT)
+    while (walker.nextNode()?.data.trim() === "");
+    walker.currentNode.data = words
+  }
+
+  return document.querySelector(selector) !== null
+}
