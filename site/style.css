@@ -5,11 +5,14 @@
 :root { --font-heading: "Iowan Old Style", "Palatino Linotype", Georgia, serif }
 
 body { margin: 0; overflow: hidden; background: #0c1626 }
-main { position: fixed; inset: 0; overflow: hidden }
+
+/* What can't scroll is sized by --unit, which follows the browser's text as far as there's room. */
+main { position: fixed; inset: 0; overflow: clip; --unit: min(1rem, 8vh, 6.2vw) }
 canvas { position: absolute; inset: 0; width: 100%; height: 100%; max-width: none; touch-action: none }
 
-.toolbar { position: absolute; top: 0.8rem; right: 0.8rem; display: flex; gap: 0.5rem }
-.toolbar button { width: 2.6rem; height: 2.6rem; border: 0; border-radius: 50%; background: rgb(8 16 32 / 0.5); color: white }
+.toolbar { position: absolute; top: 0.8em; right: 0.8em; display: flex; gap: 0.5em; font-size: var(--unit) }
+.toolbar button { width: 2.6em; height: 2.6em; min-width: 0; min-height: 0; padding: 0; border: 0; border-radius: 50%; background: rgb(8 16 32 / 0.5); color: white; font-size: 1em }
+.toolbar svg { width: 1em; height: 1em; font-size: 1em }
 
 /* This keeps white words readable against a morning sky. */
 main.ferry::after { content: ""; position: absolute; inset: 0 0 auto; height: 24vh; background: linear-gradient(rgb(10 20 50 / 0.35), transparent); pointer-events: none }

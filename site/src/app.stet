@@ -36,7 +36,9 @@ view Page() {
       :ready => <Welcome/>
       :flying => <Joystick/>
       :paused => <Paused/>
-      :over => if game.play.run.ending is some(ending) and game.play.seconds_since_end > 1.0 {
+      :over => if game.play.run.ending is some(ending)
+          and game.has_result
+          and not game.is_result_hidden {
         <Result run={game.play.run} ending={ending}/>
       }
     }
@@ -48,6 +50,15 @@ view Toolbar() {
     if game.phase == :flying {
       <button class="icon" aria-label="Pause" on.click={game.pause()}>
         <Icon name={icons.pause}/>
+      </button>
+    } else if game.has_result {
+      label = if game.is_result_hidden { "Show result" } else { "Hide result" }
+      <button class="icon" aria-label={label} title={label} on.click={game.toggle_result()}>
+        <Icon
+          name={
+            if game.is_result_hidden { icons.panel_bottom_open } else { icons.panel_bottom_close }
+          }
+        />
       </button>
     }
     <button class="icon" aria-label="Sound" aria-pressed={sound.is_on} on.click={sound.toggle()}>

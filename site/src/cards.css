@@ -4,8 +4,9 @@ h1 { margin: 0; font: 400 clamp(1.7rem, min(5.4vw, 8vh), 4rem) / 1.05 var(--font
 h2 { margin: 0; font: 400 1.8rem / 1.15 var(--font-heading) }
 
 .panel {
+  --margin: 1rem;
   position: absolute;
-  inset: auto 1rem 1rem;
+  inset: auto 1rem var(--margin);
   display: grid;
   gap: 0.9rem;
   margin-inline: auto;
@@ -51,8 +52,8 @@ button.primary { font-weight: 700 }
 
 .paused { inset: 50% 1rem auto; translate: 0 -50%; max-width: 30rem }
 
-/* This has to fit in the room that picture/overview.stet leaves for it. */
-.result { max-width: 58rem; grid-template-columns: 1fr auto auto; align-items: center; column-gap: 2rem; animation: rise 0.7s ease-out }
+/* The rings have the rest of the window, as picture/overview.stet says. */
+.result { max-width: 58rem; max-height: calc(70% - var(--margin)); overflow-y: auto; grid-template-columns: 1fr auto auto; align-items: center; column-gap: 2rem; animation: rise 0.7s ease-out }
 .result p { margin: 0.2rem 0 0; color: #c6d0e0; font-size: 0.95rem; line-height: 1.3 }
 dl { display: flex; gap: 1.6rem; margin: 0; text-align: center }
 dl div { display: flex; flex-direction: column; white-space: nowrap }
@@ -82,8 +83,7 @@ dd { margin: 0 }
 }
 
 @media (max-height: 520px) {
-  .panel { bottom: 0.5rem; padding: 0.6rem 1rem; column-gap: 1rem }
-  .paused { bottom: auto }
+  .panel { --margin: 0.5rem; padding: 0.6rem 1rem; column-gap: 1rem }
   h2, .count { font-size: 1.4rem }
   .how, .result p { font-size: 0.82rem }
 }

@@ -124,3 +124,20 @@ test "a record from before there were gates stays, and gets points when a run en
   tab.reload()
   expect tab.texts(css(".lake.heron")) == ["Heron Reach Crossed ✓ 10 points"]
 }
+
+test "the result can be hidden and shown, and the next run's is shown again" {
+  set_time_limit(120s)
+  tab = open_game(width: 455, height: 217)
+  tab.click("Throw")
+  tab.key_down("down")
+  expect not tab.is_visible("Hide result")
+  wait(3s)
+  tab.click("Hide result")
+  wait(1s)
+  expect not tab.is_visible("It dug in") and tab.is_focused("Show result")
+  tab.press("enter")
+  expect tab.is_visible("It dug in") and tab.is_focused("Throw again")
+  tab.press("enter")
+  wait(3s)
+  expect tab.is_visible("It dug in") and tab.is_visible("Hide result")
+}

@@ -23,6 +23,10 @@ live saved_ghosts = storage.slot("ghosts", Ghosts(), from_text: read_ghosts)
 // What the last run had to beat.
 pub var best_before = Best {}
 
+// The result comes a moment after the run's end, and the player can hide it to see the rings.
+pub live has_result = @play.seconds_since_end > 1.0
+pub var is_result_hidden = false
+
 // A run is scored just when it has ended, and under the lake that it was thrown on.
 tested claim (@phase == :over) == (@play.run.ending is not none)
 tested claim @play.run.water == @lake.water and @play.run.course.gates == @lake.gates
@@ -31,6 +35,7 @@ pub fn go_to_beach(chosen: Lake) {
   @lake = chosen
   @play = Play(chosen)
   @phase = :ready
+  @is_result_hidden = false
 }
 
 pub fn throw() {
@@ -48,6 +53,8 @@ pub fn resume() {
   sound.wake()
   if @phase == :paused { @phase = :flying }
 }
+
+pub fn toggle_result() { @is_result_hidden = not @is_result_hidden }
 
 pub fn advance(seconds: F64) {
   match @phase {

@@ -5,7 +5,7 @@ import ./detail { Detail }
 import ./game
 import ./picture/backdrop { Backdrop }
 import ./picture/camera { Camera, Screen }
-import ./picture/overview { pose_for }
+import ./picture/overview { Overlay, pose_for }
 import ./picture/palette { palette_of }
 import ./picture/pen { Pen }
 import ./picture/scene { draw_scene }
@@ -38,7 +38,8 @@ fn animate(canvas: HTMLCanvasElement) {
     started = Clock.monotonic()
     screen = fit_to_window(pen)
     is_calm = Window.matches_media("(prefers-reduced-motion: reduce)")
-    camera = Camera(pose_for(game.play, screen, is_calm), screen)
+    overlay = if game.phase == :over { measure_overlay(screen) } else { Overlay {} }
+    camera = Camera(pose_for(game.play, screen, is_calm, overlay: overlay), screen)
     draw_scene(pen, backdrop, camera, palette_of(game.lake), game.play, detail.pixels_for(screen))
     detail.adjust(F64((Clock.monotonic() - started).ms()))
   }
@@ -55,4 +56,17 @@ fn fit_to_window(pen: Pen) -> Screen {
   if pen.canvas.height != rows { pen.canvas.height = rows }
   pen.set_transform(ratio, 0, 0, ratio, 0, 0)
   screen
+}
+
+// These follow the size of the browser's text, so only the layout knows how far they reach.
+fn measure_overlay(screen: Screen) -> Overlay {
+  toolbar = document.query_selector(".toolbar") else panic("the toolbar is always there")
+
+  // Its offset leaves out the card's slide into place.
+  card = document.query_selector(".result")?.as<HTMLElement>()
+  reach = card.map(it => screen.height - F64(it.offset_top)) else 0.0
+  Overlay {
+    toolbar: toolbar.get_bounding_client_rect().bottom,
+    card: if game.is_result_hidden { none } else { reach },
+  }
 }

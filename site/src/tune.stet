@@ -41,7 +41,9 @@ pub fn notes_for_touch(touch: Touch) -> List<Note> {
 pub fn notes_for_ending(ending: Ending) -> List<Note> {
   match ending {
     :sank(_) => []
-    :hit_boat | :came_back | :ran_aground => [Note { hertz: 190.0, seconds: 0.14, volume: 0.4, bend: 0.6 }]
+    :hit_boat | :came_back | :ran_aground => [
+      Note { hertz: 190.0, seconds: 0.14, volume: 0.4, bend: 0.6 },
+    ]
     :crossed =>
       List.filled_by(6, at => Note { hertz: pitch(5 + at), delay: 0.09 * F64(at), seconds: 1.8 })
   }

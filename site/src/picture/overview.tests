@@ -1,7 +1,6 @@
 import ../rules/lake { Lake }
 import ../rules/pilots { Pilot, fly, push_toward }
 import ../rules/tilt { Tilt }
-import ./gates { badge_point }
 
 const screens = [(1280.0, 800.0), (390.0, 800.0), (800.0, 360.0), (2560.0, 1080.0), (320.0, 480.0)]
 
@@ -13,8 +12,8 @@ fn expect_rings_seen_from(pose: Pose, run: Run, screen: Screen) {
       at = camera.project(rim, height: touch.arrival.surface.height) else panic("it's behind")
       expect 0.0 < at.x < screen.width and 0.0 < at.y < screen.height - result_height(screen)
 
-      // The sound button has the top right corner.
-      if screen.height >= 320.0 { expect at.x < screen.width - 54.4 or at.y > 54.4 }
+      // The toolbar's two buttons have the top right corner.
+      if screen.height >= 320.0 { expect at.x < screen.width - 104.0 or at.y > 54.4 }
     }
   }
 
@@ -24,7 +23,7 @@ fn expect_rings_seen_from(pose: Pose, run: Run, screen: Screen) {
     expect 8.0 <= at.x <= screen.width - 8.0 and at.y >= 8.0
     if screen.height >= 320.0 {
       expect at.y <= screen.height - result_height(screen) - 7.99
-      expect at.x < screen.width - 62.4 or at.y > 62.4
+      expect at.x < screen.width - 112.0 or at.y > 62.4
     }
   }
 
@@ -80,6 +79,13 @@ test "the rings are still rings on a small phone that's held sideways" {
   expect_rings_open(Camera(overview(run, screen), screen), run)
 }
 
+test "in a narrow window, the toolbar doesn't cover the badge of the furthest gate" {
+  var run = Run(Lake.long.water, gates: Lake.long.gates)
+  while run.ending is none { run.tick(push_toward(run, Tilt { nose: 11.0 })) }
+  screen = Screen { width: each(200.0, 320.0), height: 320.0 }
+  expect_rings_seen_from(overview(run, screen), run, screen)
+}
+
 type Pixels = Int where 200 <= it <= 4000
 type Nose = Int where 0 <= it <= 45
 type Edge = Int where -40 <= it <= 40
@@ -99,4 +105,36 @@ test "the camera comes to rest on every ring, after any run and in any window" (
 
   screen = Screen { width: F64(width), height: F64(height) }
   expect_rings_seen_from(pose_for(play, screen, is_calm), play.run, screen)
+}
+
+type Percent = Int where 0 <= it <= 100
+
+test "the rings are clear of the toolbar and of a card of any height, or of the toolbar alone" (
+  lake: Lake,
+  edge: Edge,
+  width: Pixels,
+  height: Pixels,
+  toolbar_share: Percent,
+  card_share: Percent?,
+) {
+  var run = Run(lake.water, gates: lake.gates)
+  while run.ending is none {
+    run.tick(push_toward(run, Tilt { nose: 22.0, edge: F64(edge) }))
+  }
+
+  // The style sheets keep the toolbar to 27.2% of the window, and the card to 70%.
+  screen = Screen { width: F64(width), height: F64(height) }
+  toolbar = 0.272 * screen.height * F64(toolbar_share) / 100.0
+  card = card_share.map(share => 0.7 * screen.height * F64(share) / 100.0)
+  camera = Camera(overview(run, screen, overlay: Overlay { toolbar, card }), screen)
+  for touch in run.touches {
+    for degrees in 0..360 by 20 {
+      rim = touch.arrival.place + Vector.toward(F64(degrees)) * reach_of(touch)
+      at = camera.project(rim, height: touch.arrival.surface.height) else panic("it's behind")
+      expect 0.0 < at.x < screen.width and 0.0 < at.y < screen.height - (card else 0.0)
+      if card is none or toolbar < 0.175 * screen.height { expect at.y > toolbar }
+    }
+  }
+
+  expect_rings_open(camera, run)
 }

@@ -11,7 +11,8 @@ const gravity = 9.8
 // A touch lasts this long, so the stone can't come down on the water again any sooner.
 pub const touch_millis = 60
 
-// A shore is what's on or beyond its straight line, and a headland is any land between the two lines.
+// A shore is what's on or beyond its straight line, and a headland is any land between the two
+// lines.
 pub type Obstacle = water | far_shore | near_shore | headland | boat
 
 // The rules count time in whole milliseconds from the throw, so a run goes the same way at any
