@@ -10,7 +10,7 @@ body { margin: 0; overflow: hidden; background: #0c1626 }
 main { position: fixed; inset: 0; overflow: clip; --unit: min(1rem, 8vh, 6.2vw) }
 canvas { position: absolute; inset: 0; width: 100%; height: 100%; max-width: none; touch-action: none }
 
-.toolbar { position: absolute; top: 0.8em; right: 0.8em; display: flex; gap: 0.5em; font-size: var(--unit) }
+.toolbar { position: absolute; z-index: 2; top: 0.8em; right: 0.8em; display: flex; gap: 0.5em; font-size: var(--unit) }
 .toolbar button { width: 2.6em; height: 2.6em; min-width: 0; min-height: 0; padding: 0; border: 0; border-radius: 50%; background: rgb(8 16 32 / 0.5); color: white; font-size: 1em }
 .toolbar svg { width: 1em; height: 1em; font-size: 1em }
 
@@ -20,5 +20,5 @@ main > :not(canvas) { z-index: 1 }
 
 /* The only dialog is the legend. */
 dialog { width: min(38rem, 100vw - 1rem); max-width: none; max-height: calc(100dvh - 1rem); padding: 1rem; background: #0c1626; font-size: clamp(0.78rem, 3vh, 0.9rem); line-height: 1.3 }
-dialog ul { display: grid; grid-template-columns: repeat(auto-fit, minmax(14rem, 1fr)); gap: 0.35rem 1rem; margin: 0; padding: 0 }
+dialog ul { display: grid; grid-template-columns: repeat(auto-fit, minmax(min(14rem, 100%), 1fr)); gap: 0.35rem 1rem; margin: 0; padding: 0 }
 dialog li { display: flex; align-items: center; gap: 0.6rem; margin: 0 }

@@ -1,14 +1,17 @@
-.title { position: absolute; inset: 4vh 4rem auto; text-align: center; text-shadow: 0 2px 18px rgb(24 14 48 / 0.75); pointer-events: none }
+/* Where there's no room for both the title and the first card, they scroll together. */
+.beach { position: absolute; inset: 0; display: flex; flex-direction: column; justify-content: space-between; overflow-y: auto }
+
+.title { margin: 4vh calc(4 * var(--unit)) 0.4rem; text-align: center; text-shadow: 0 2px 18px rgb(24 14 48 / 0.75); pointer-events: none }
 h1 { margin: 0; font: 400 clamp(1.7rem, min(5.4vw, 8vh), 4rem) / 1.05 var(--font-heading); color: white }
 .title p { margin: 0.4rem 0 0; font-size: clamp(0.95rem, 2vw, 1.25rem); color: white }
 h2 { margin: 0; font: 400 1.8rem / 1.15 var(--font-heading) }
 
 .panel {
-  --margin: 1rem;
-  position: absolute;
-  inset: auto 1rem var(--margin);
+  --side: 1rem;
+  --foot: 1rem;
   display: grid;
   gap: 0.9rem;
+  width: calc(100% - 2 * var(--side));
   margin-inline: auto;
   padding: 1.1rem 1.4rem;
   border: 1px solid rgb(255 255 255 / 0.1);
@@ -35,7 +38,7 @@ button.primary { font-weight: 700 }
   .how .keys { display: none }
 }
 
-.welcome { max-width: 64rem; grid-template-columns: 1fr min(26rem, 52%); align-items: center; gap: 0.7rem 1.6rem }
+.welcome { max-width: 64rem; margin-bottom: var(--foot); grid-template-columns: 1fr min(26rem, 52%); align-items: center; gap: 0.7rem 1.6rem }
 .welcome .how { grid-row: span 2 }
 .start { display: grid; grid-template-columns: 1fr auto; gap: 0.6rem }
 
@@ -50,12 +53,14 @@ button.primary { font-weight: 700 }
 .lake.ferry { background: linear-gradient(#6cb0d6, #f6f0d8 var(--sky), #2a6272 var(--sky), #07474f) }
 .lake.long { background: linear-gradient(#1b2858, #6f86b8 var(--sky), #161f45 var(--sky), #04101f) }
 
-.paused { inset: 50% 1rem auto; translate: 0 -50%; max-width: 30rem }
+/* The pause card is in the middle, unless that would put it over the toolbar. */
+.middle { position: absolute; inset: 0; display: grid; grid-template: minmax(calc(3.6 * var(--unit)), 1fr) minmax(0, auto) minmax(0.4rem, 1fr) / 100%; pointer-events: none }
+.paused { grid-row: 2; max-width: 30rem; overflow-y: auto; pointer-events: auto }
 
 /* The rings have the rest of the window, as picture/overview.stet says. */
-.result { max-width: 58rem; max-height: calc(70% - var(--margin)); overflow-y: auto; grid-template-columns: 1fr auto auto; align-items: center; column-gap: 2rem; animation: rise 0.7s ease-out }
+.result { position: absolute; inset: auto 0 var(--foot); max-width: 58rem; max-height: calc(70% - var(--foot)); overflow-y: auto; grid-template-columns: 1fr auto auto; align-items: center; column-gap: 2rem; animation: rise 0.7s ease-out }
 .result p { margin: 0.2rem 0 0; color: #c6d0e0; font-size: 0.95rem; line-height: 1.3 }
-dl { display: flex; gap: 1.6rem; margin: 0; text-align: center }
+dl { display: flex; flex-wrap: wrap; gap: 1.6rem; margin: 0; text-align: center }
 dl div { display: flex; flex-direction: column; white-space: nowrap }
 dt { color: #c6d0e0; font-size: 0.72rem; letter-spacing: 0.08em; text-transform: uppercase }
 dd { margin: 0 }
@@ -66,57 +71,91 @@ dd { margin: 0 }
 
 @keyframes rise { from { opacity: 0; translate: 0 1.5rem } }
 
+/* The layout goes by em, so that larger text is given a smaller window's. */
+
 /* Five figures leave no room for the words beside them, so those go above. */
-@media (max-width: 900px) {
+@media (max-width: 56.25em) {
   .result { max-width: 38rem; grid-template-columns: 1fr auto; gap: 0.4rem 1rem; padding-block: 0.7rem }
   .result hgroup { grid-column: 1 / -1 }
 }
 
-@media (max-width: 640px) {
-  .title { inset: 3.6rem 1rem auto }
-  .panel { grid-template-columns: 1fr; gap: 0.7rem; padding: 0.9rem 1rem }
+@media (max-width: 40em) {
+  .title { margin: calc(3.6 * var(--unit)) 1rem 0.4rem }
+  .panel { grid-template-columns: 100%; gap: 0.7rem; padding: 0.9rem 1rem }
   .lake { --sky: 0.8rem }
   .result { text-align: center }
   dl { justify-content: space-evenly; gap: 0.3rem }
-  .count { font-size: min(2.4rem, 8vw) }
-  .choices { grid-auto-flow: column }
+  .start, .choices { display: flex; flex-wrap: wrap }
+  .start .primary, .choices button { flex: auto }
 }
 
-@media (max-height: 520px) {
-  .panel { --margin: 0.5rem; padding: 0.6rem 1rem; column-gap: 1rem }
-  h2, .count { font-size: 1.4rem }
-  .how, .result p { font-size: 0.82rem }
+@media (max-height: 32.5em) {
+  .panel { --foot: 0.5rem; padding: 0.6rem 1rem; column-gap: 1rem }
 }
 
-@media (min-width: 480px) and (max-width: 640px) and (max-height: 520px) {
+@media (30em <= width <= 40em) and (max-height: 32.5em) {
   .how { grid-template: auto auto / 1fr 1.3fr; grid-auto-flow: column }
   .how li { gap: 0.3rem }
   .how .touch { grid-row: span 2 }
 }
 
 /* On a phone that's held sideways, the result keeps to half of the height. */
-@media (min-width: 480px) and (max-height: 520px) {
+@media (min-width: 30em) and (max-height: 32.5em) {
   .result { grid-template-columns: 1fr auto; gap: 0.3rem 0.7rem; padding: 0.5rem 0.8rem; text-align: start }
   .result hgroup { grid-column: 1 / -1 }
   .result p { margin: 0 }
   dl { justify-content: space-between; gap: 0.3rem }
-  .choices { grid-auto-flow: row; gap: 0.3rem }
-  .choices button { min-height: 2.2rem; padding-inline: 0.7rem; font-size: 0.9rem }
+  .choices { display: grid; gap: 0.3rem }
+  .choices button { min-height: 2.2rem; padding-inline: 0.7rem }
 }
 
-@media (max-width: 420px) {
+@media (max-width: 26.25em) {
   .result { padding-inline: 0.6rem }
   .lake { padding-inline: 0 }
-  .lake b { font-size: min(0.92rem, 3.8vw) }
-  .lake small, .lake .points, .best, .total { font-size: 0.72rem }
 }
 
 /* Here the stacked card leaves just a strip for the title. */
-@media (max-width: 640px) and (max-height: 420px), (max-width: 420px) and (max-height: 540px) {
-  .title { inset: 1rem 4rem auto }
-  .title p { display: none }
+@media (max-width: 40em) and (max-height: 26.25em), (max-width: 26.25em) and (max-height: 33.75em) {
+  .title { margin: 1rem calc(4 * var(--unit)) 0.4rem }
   .welcome { row-gap: 0.4rem }
   .lake { --sky: 0.4rem }
+}
+
+/* Only enlarged text makes a window this narrow. */
+@media (width < 20em) {
+  .title { margin: 0.6rem 0.8rem 0.4rem; text-align: start }
+  h1 { margin-right: calc(3 * var(--unit)) }
+  .panel { --side: 0.3rem; --foot: 0.3rem; gap: 0.4rem; padding: 0.5rem }
+  button { padding-inline: 0.5rem }
+  .how li { grid-template-columns: 3.2rem 1fr; gap: 0.3rem }
+  .lakes { gap: 0.25rem }
+  dl div { flex-basis: 30% }
+  .start, .choices { gap: 0.4rem }
+  .start button { flex: auto }
+}
+
+/* The sizes of text go by pixels, so that a larger font never makes any smaller. */
+
+@media (max-width: 640px) {
+  .count { font-size: clamp(1.6rem, 8vw, 2.4rem) }
+}
+
+@media (max-height: 520px) {
+  h2, .count { font-size: 1.4rem }
+  .how, .result p { font-size: 0.82rem }
+}
+
+@media (min-width: 480px) and (max-height: 520px) {
+  .choices button { font-size: 0.9rem }
+}
+
+@media (max-width: 420px) {
+  .lake b { font-size: clamp(0.76rem, 3.8vw, 0.92rem) }
+  .lake small, .lake .points, .best, .total { font-size: 0.72rem }
+}
+
+@media (max-width: 640px) and (max-height: 420px), (max-width: 420px) and (max-height: 540px) {
+  .title p { display: none }
 }
 
 @media (prefers-reduced-motion: reduce) {

@@ -5,20 +5,22 @@ import ./rules/lake { Lake }
 import ./rules/run { Ending, Run }
 
 pub view Welcome() {
-  <header class="title">
-    <h1>"Steering a Skipping Stone"</h1>
-    <p>"Tip it between skips, and carve your way to the far shore."</p>
-  </header>
-  <section class="panel welcome">
-    <HowToPlay/>
-    <div class="lakes" role="group" aria-label="Lake">
-      for lake in Lake.all { <LakeButton lake={lake}/> }
-    </div>
-    <div class="start">
-      <button class="primary" autofocus on.click={game.throw()}>"Throw"</button>
-      <LegendButton/>
-    </div>
-  </section>
+  <div class="beach">
+    <header class="title">
+      <h1>"Steering a Skipping Stone"</h1>
+      <p>"Tip it between skips, and carve your way to the far shore."</p>
+    </header>
+    <section class="panel welcome">
+      <HowToPlay/>
+      <div class="lakes" role="group" aria-label="Lake">
+        for lake in Lake.all { <LakeButton lake={lake}/> }
+      </div>
+      <div class="start">
+        <button class="primary" autofocus on.click={game.throw()}>"Throw"</button>
+        <LegendButton/>
+      </div>
+    </section>
+  </div>
 }
 
 view LakeButton(lake: Lake) {
@@ -73,15 +75,17 @@ view LegendButton() {
 }
 
 pub view Paused() {
-  <section class="panel paused">
-    <h2>"Paused"</h2>
-    <HowToPlay/>
-    <div class="row">
-      <button class="primary" autofocus on.click={game.resume()}>"Resume"</button>
-      <button on.click={game.go_to_beach(game.lake)}>"Give up"</button>
-      <LegendButton/>
-    </div>
-  </section>
+  <div class="middle">
+    <section class="panel paused">
+      <h2>"Paused"</h2>
+      <HowToPlay/>
+      <div class="row">
+        <button class="primary" autofocus on.click={game.resume()}>"Resume"</button>
+        <button on.click={game.go_to_beach(game.lake)}>"Give up"</button>
+        <LegendButton/>
+      </div>
+    </section>
+  </div>
 }
 
 pub view Result(run: Run, ending: Ending) {
