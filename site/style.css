@@ -7,7 +7,7 @@
 body { margin: 0; overflow: hidden; background: #0c1626 }
 
 /* What can't scroll is sized by --unit, which follows the browser's text as far as there's room. */
-main { position: fixed; inset: 0; overflow: clip; --unit: min(1rem, 8vh, 6.2vw) }
+main { position: fixed; inset: 0; overflow: hidden; --unit: min(1rem, 8vh, 6.2vw) }
 canvas { position: absolute; inset: 0; width: 100%; height: 100%; max-width: none; touch-action: none }
 
 .toolbar { position: absolute; z-index: 2; top: 0.8em; right: 0.8em; display: flex; gap: 0.5em; font-size: var(--unit) }

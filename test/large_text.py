@@ -133,6 +133,7 @@ with open_tab() as tab:
         for view in [(24, 1024, 700), (24, 960, 900), (24, 390, 800), (16, 455, 217), (16, 320, 256)]:
             check_a_run(tab, *view)
     finally:
-        print(*faults, sep="\n")
+        for fault in faults:
+            print(fault)
 
 sys.exit(1 if faults else 0)

@@ -1,10 +1,11 @@
 .chart {
   position: absolute;
-  right: 1rem;
-  bottom: 1rem;
-  min-width: 6rem;
-  height: min(46vh, 26rem);
-  border-radius: 0.8rem;
+  right: 1em;
+  bottom: 1em;
+  min-width: 6em;
+  height: min(46vh, 26em);
+  border-radius: 0.8em;
+  font-size: var(--unit);
   background: rgb(8 16 32 / 0.75);
   box-shadow: 0 0 0 1px rgb(255 255 255 / 0.14);
   fill: none;
@@ -31,8 +32,12 @@
 .stone { fill: white }
 
 /* Where there's no room beside the instruments, the map goes above them. */
-@media (max-width: 479px), (max-width: 760px) and (min-height: 521px) {
-  .chart { right: 0.6rem; bottom: 7.6rem; min-width: min(29vw, 8rem); height: 25vh }
+@media (width < 30em), (max-width: 47.5em) and (height > 32.5em) {
+  .chart { right: 0.6em; bottom: 7.6em; min-width: min(29vw, 8em); height: 25vh }
+}
+
+@media (width < 30em) and (height < 20em) {
+  .chart { bottom: 4.8em; height: min(25vh, 100% - 8.4em) }
 }
 
 .key { flex: none; width: 1.15rem; height: 1.15rem; fill: none }
