@@ -155,7 +155,7 @@ dd { margin: 0 }
 }
 
 @media (max-width: 640px) and (max-height: 420px), (max-width: 420px) and (max-height: 540px) {
-  .title p { display: none }
+  .title p { margin: 0.1rem 0 0; font-size: 0.8rem; line-height: 1.3 }
 }
 
 @media (prefers-reduced-motion: reduce) {
