@@ -6,6 +6,7 @@ end the camera rises over all its rings, and they play the run back as a tune.
 
     stet run --watch    # serves it at http://127.0.0.1:8080
     stet test           # needs Node 22.15 or later and Chromium, and takes a few minutes
+    stet test --scripts # also tries large text and tiny windows, which needs Python 3.10 or later
     stet release        # writes the site to site/dist
 
 It's written in Stet, whose pages are experimental. It has only been tried in Chromium.
@@ -93,6 +94,20 @@ distance, most skips and most points on each lake. A run that you give up sets n
 - An unreadable ghost is dropped. The records stay, best points included, and the next run to end
   there becomes the ghost.
 
+### Large text and small windows
+
+Text follows the browser's font size. These limits are for sizes up to 24, and a zoomed page counts as
+a smaller window.
+
+- In a window of at least 390×800 or 960×700, nothing is cut off, and the rings are clear of the result
+  card. No card scrolls, though "How it works" may.
+- In a smaller one, down to 320×200, cards may scroll, and every word and button can be reached. The
+  result keeps to 70% of the height, and may leave the rings little room.
+- The score, the instruments, the map and the round buttons can't scroll. Under 390 pixels wide or 300
+  high, they grow with the font only as far as there's room.
+- At any font size and in any window, the button beside the sound button hides the result, and the rings
+  then have all the window below it. The same button brings the card back.
+
 ### The limits of the rules
 
 - **A stone rides up a wave that it would meet within 60 ms of a skip.** That keeps touches 60 ms
@@ -166,10 +181,13 @@ the waves, the boats and the coast, what a poor angle costs, what a wake adds, a
 - Proved: drawing a frame calls the code that draws a touch's rings, for every touch.
 - Only tested: that this code puts them on the canvas, which is read back for every touch of a
   sinking, a crossing and a run that hit a boat.
-- Only tested: that the camera comes to hold them all, clear of the sound button, and from high enough
-  that each looks like a ring. That the card doesn't cover them is tried in over 100 windows, down to
-  320 pixels wide or high, with one ending's words.
-- Only tested: the rings' colors, and that the gates reached are in view with their outcomes.
+- Only tested: that the camera comes to hold them all, clear of the round buttons, and from high enough
+  that each looks like a ring.
+- Only tested: the limits for large text and small windows, in about 140 pairs of a font size and a
+  window, with each screen's longest words. With the card hidden, the rings are also counted at font
+  size 72, and in a window of 256×130. Other typefaces than the test machine's haven't been tried.
+- Only tested: the rings' colors, that every touch lights up, even under a buoy, that the water is
+  painted to its edges, and that the gates reached are in view with their outcomes.
 
 **Records are kept for runs that end.**
 - Proved: a run that has ended raises its lake's best meters, skips and points wherever it beats them,
@@ -217,6 +235,8 @@ In site/src:
 - picture/ draws the canvas. shading.stet works out the water a pixel at a time, as Wasm, from the
   same surface and coast that the stone meets. The finest ripples are just for show.
 - game.stet has the state, stage.stet the frame loop, and app.stet the page.
+
+test/large_text.py drives Chromium itself, because a page test can't set the browser's font size.
 
 The page uses Stet's look and icons, and widgets/dialog for "How it works". The cards don't use that,
 because they shouldn't dim the lake or shut out the sound button and the steering keys. The page leaves
