@@ -173,9 +173,9 @@ the waves, the boats and the coast, what a poor angle costs, what a wake adds, a
   shorter run, the count of lifts, and the words on the card.
 
 **No boat sails onto land.**
-- Proved: a boat sails at a steady speed for 120 s, and from 128 s on it stays 161.2 m from its start.
-- Only tested: that each lake's boats are on the water until then and where they stop, in a run and in
-  its last view.
+- Proved: the distance that a boat has sailed grows by 1.3 m/s for 120 s, and from 128 s on is 161.2 m.
+- Only tested: how it slows in between, and that each lake's boats are on the water all the way, in a
+  run and in its last view.
 
 **The run ends with a view of all its rings.**
 - Proved: drawing a frame calls the code that draws a touch's rings, for every touch.

@@ -1,5 +1,8 @@
 # Reviews
 
+The bugs in these two reviews have since been fixed, and the owner has answered their questions.
+README.md gives the rules as they now stand.
+
 ## 2027-01-09, at 3f211a1
 
 ### Bug

@@ -195,6 +195,8 @@ fn leaving_speed(arrival: Arrival) -> F64 {
     0.0 <= result < arrival.motion.speed - 0.1
   }
 
+  claim (result > arrival.motion.speed) == (unbitten_speed(arrival) > arrival.motion.speed)
+
   speed = speed_before_bite(arrival)
   if not can_bite(arrival) { return speed }
   if speed > arrival.motion.speed { return speed + full_bite }
