@@ -59,8 +59,8 @@ distance, most skips and most points on each lake. A run that you give up sets n
 
 - A skip bites when the nose is 15° to 25° to the water, the edge is 8° to 15° to the water on either
   side, and there's no chop at all. The bounds are inclusive. A sinking never bites.
-- A bite adds 0.4 m/s, and a lift gets all of that. Any other touch in a wake gets less if need be, so
-  that it leaves no faster than it came.
+- A bite adds 0.4 m/s, and a lift gets all of that. Any other bite in a wake gets less if need be, so
+  that the stone leaves no faster than it came.
 - Outside a wake a bite is cut short if need be, so that the skip still costs just over 0.1 m/s. That
   begins below 8.7 to 13.3 m/s, depending on the angle.
 - The stone climbs as any does at its new speed, and its turn and spin don't change. Bites earn no
@@ -122,7 +122,8 @@ a smaller window.
 ## The rules that it keeps
 
 The proofs take the code's formulas as given, and those are only tested: the stone's arc, the shapes of
-the waves, the boats and the coast, what a poor angle costs, what a wake adds, and how a skip turns and climbs.
+the waves, the boats and the coast, what a poor angle costs, what a wake adds, and how a skip turns
+and climbs.
 
 **A skip or a sinking is decided by the stone's speed and its angle to the water at that exact spot.**
 - Proved: a touch is a skip just when the nose is between 0° and 45° to the water, the edge is within
@@ -181,8 +182,8 @@ the waves, the boats and the coast, what a poor angle costs, what a wake adds, a
 - Proved: drawing a frame calls the code that draws a touch's rings, for every touch.
 - Only tested: that this code puts them on the canvas, which is read back for every touch of a
   sinking, a crossing and a run that hit a boat.
-- Only tested: that the camera comes to hold them all, clear of the round buttons, and from high enough
-  that each looks like a ring.
+- Only tested: that the camera comes to hold them all, from high enough that each looks like a ring,
+  and clear of the round buttons unless the card is showing in a tiny window.
 - Only tested: the limits for large text and small windows, in about 140 pairs of a font size and a
   window, with each screen's longest words. With the card hidden, the rings are also counted at font
   size 72, and in a window of 256×130. Other typefaces than the test machine's haven't been tried.
