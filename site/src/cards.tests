@@ -1,5 +1,5 @@
 import test_tabs { BrowserTab, css, wait }
-import ./playing { open_game }
+import ./playing { open_game, throw_stone }
 
 with test_tabs
 
@@ -140,4 +140,17 @@ test "the result can be hidden and shown, and the next run's is shown again" {
   tab.press("enter")
   wait(3s)
   expect tab.is_visible("It dug in") and tab.is_visible("Hide result")
+}
+
+test "a key that's held from the throw ends the run in its own way" {
+  set_time_limit(120s)
+  (key, headline, skips, meters) = each(
+    ("up", "It stalled", "1", "21"),
+    ("left", "It sliced in", "5", "36"),
+    ("right", "Out of speed", "5", "25"),
+  )
+  tab = throw_stone()
+  tab.key_down(key)
+  wait(9s)
+  expect tab.texts(css("h2")) == [headline] and tab.texts(css(".count"))[2..4] == [skips, meters]
 }

@@ -37,6 +37,14 @@ test "two keys for one direction push no harder, and letting one go leaves the o
   expect dial(tab) == expected
 }
 
+test "opposite keys cancel out, and a key that's pressed with Ctrl doesn't steer" {
+  keys = each(["left", "right"], ["control", "down"])
+  tab = throw_stone()
+  for key in keys { tab.key_down(key) }
+  wait(1s)
+  expect dial(tab) == (19.0, 0.0)
+}
+
 test "a drag tips the stone until it's let go" {
   tab = throw_stone()
   tab.point_at(css("canvas"), 300.0, 500.0)

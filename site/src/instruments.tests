@@ -27,6 +27,30 @@ test "the advice says how to undo a bad angle" {
   expect tab.texts(css("#advice")) == [advice]
 }
 
+test "on a hop that will hit a boat, the word is a warning and the dial has no dot" {
+  set_time_limit(120s)
+  tab = throw_stone()
+  tab.key_down("right")
+  wait(2600ms)
+  tab.key_up("right")
+  expect tab.count(css(".dial circle")) == 1
+  wait(6800ms)
+  expect tab.texts(css("#advice")) == ["Boat!"] and tab.count(css(".dial circle")) == 0
+  expect tab.attribute(css("#advice"), "style") == "color: rgb(255, 77, 94);"
+  wait(2s)
+  expect tab.texts(css("h2")) == ["Clonk"]
+}
+
+test "the speed is marked as low once it's under 6 m/s, while the spin still isn't" {
+  set_time_limit(4m)
+  tab = throw_stone()
+  wait(23s)
+  expect tab.texts(css(".gauge b")) == ["6.9 m/s", "54%"] and tab.count(css(".gauge.low")) == 0
+  wait(1s)
+  expect tab.texts(css(".gauge b")) == ["5.9 m/s", "50%"]
+  expect tab.texts(css(".gauge.low b")) == ["5.9 m/s"]
+}
+
 test "the dial marks the two biting zones" {
   tab = throw_stone()
   zones = [".dial .bite:nth-of-type(2)", ".dial .bite:nth-of-type(3)"].map(zone => {

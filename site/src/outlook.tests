@@ -44,3 +44,8 @@ test "a bite takes the place of Clean, and of no other word or color" {
     expect told(surface, 20.0 + rise, 12.0, speed: 6.0) == (:clean, "Bite")
   }
 }
+
+test "a lift at a poor angle is still gold, but its word says how to tip the stone" {
+  surface = Surface { slope: Vector { y: (7.0).to_radians().tan() }, wake: 1.0 }
+  expect told(surface, 27.0, 20.0) == (:lift, "Lean left")
+}

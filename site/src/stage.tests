@@ -100,6 +100,30 @@ test "a good pilot crosses by the keys, sees every touch light up, and goes on t
   expect tab.texts(css(`.lake[aria-pressed="true"] b`)) == ["Ferry Sound"]
 }
 
+test "at one frame a second, each frame counts for only a quarter of a second" {
+  tab = open_game(frame_rate: 1)
+
+  // A wait that ends between frames adds one, so the throw is on a whole second.
+  wait(400ms)
+  tab.click("Throw")
+  wait(4s)
+  expect tab.texts(css("#meters")) == ["7 m of 250"]
+}
+
+test "the page cuts to the last view just if the browser asks for reduced motion" {
+  is_calm = each(true, false)
+  tab = open_game()
+  tab.set_reduced_motion(is_calm)
+  tab.click("Throw")
+  tab.key_down("down")
+
+  // The run ends at 1.6 s. The sun is here until the camera turns to look across the trail.
+  wait(2200ms)
+  expect distance(tab.color_at(css("canvas"), 471.0, 70.0), "#fff0c4") < 30
+  wait(200ms)
+  expect (distance(tab.color_at(css("canvas"), 471.0, 70.0), "#fff0c4") > 60) == is_calm
+}
+
 test "the cards fit the window, and the result stays clear of the rings" {
   set_time_limit(120s)
   (width, height) = each((1280, 800), (700, 540), (360, 640), (740, 360))

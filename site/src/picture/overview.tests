@@ -86,6 +86,18 @@ test "in a narrow window, the toolbar doesn't cover the badge of the furthest ga
   expect_rings_seen_from(overview(run, screen), run, screen)
 }
 
+test "the camera waits, and then rises to the last view, or cuts to it with reduced motion" {
+  screen = Screen { width: 700.0, height: 540.0 }
+  var play = Play(Lake.heron)
+  while play.run.ending is none { play.advance(0.2, Tilt { nose: -1.0 }) }
+  (first, last) = (play.chase_pose(), overview(play.run, screen))
+  play.advance(0.6, Tilt {})
+  expect pose_for(play, screen, true) == first and pose_for(play, screen, false) == first
+  play.advance(0.2, Tilt {})
+  expect pose_for(play, screen, true) == last
+  expect first.height < pose_for(play, screen, false).height < last.height
+}
+
 type Pixels = Int where 200 <= it <= 4000
 type Nose = Int where 0 <= it <= 45
 type Edge = Int where -40 <= it <= 40

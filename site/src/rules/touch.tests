@@ -66,6 +66,12 @@ test "a wake's face lifts the stone, and its back doesn't" {
   expect leaving(touch(Surface { ..-ramp, wake: 1.0 }, Tilt { nose: 10.0 })).speed < 14.0
 }
 
+test "a wake lifts a stone that meets it at a poor angle, but by less" {
+  face = Surface { slope: Vector { y: rise_of(7.0) }, wake: 1.0 }
+  lifted = touch(face, Tilt { nose: 27.0, edge: 20.0 }, speed: 12.0)
+  expect lifted.is_lift() and speed_after(lifted) == 14.001
+}
+
 test "chop drains both speed and spin" {
   still = leaving(touch(Surface {}, Tilt { nose: 20.0 }))
   choppy = leaving(touch(Surface { chop: 1.0 }, Tilt { nose: 20.0 }))
