@@ -57,8 +57,8 @@ button.primary { font-weight: 700 }
 .middle { position: absolute; inset: 0; display: grid; grid-template: minmax(calc(3.6 * var(--unit)), 1fr) minmax(0, auto) minmax(0.4rem, 1fr) / 100%; pointer-events: none }
 .paused { grid-row: 2; max-width: 30rem; overflow-y: auto; pointer-events: auto }
 
-/* The rings have the rest of the window, as picture/overview.stet says. */
-.result { position: absolute; inset: auto 0 var(--foot); max-width: 58rem; max-height: calc(70% - var(--foot)); overflow-y: auto; grid-template-columns: 1fr auto auto; align-items: center; column-gap: 2rem; animation: rise 0.7s ease-out }
+/* The rings have the rest of the window, as picture/room.stet says. */
+.result { position: absolute; inset: auto 0 var(--foot); max-width: 58rem; max-height: calc(var(--most-height) - var(--foot)); overflow-y: auto; grid-template-columns: 1fr auto auto; align-items: center; column-gap: 2rem; animation: rise 0.7s ease-out }
 .result p { margin: 0.2rem 0 0; color: #c6d0e0; font-size: 0.95rem; line-height: 1.3 }
 dl { display: flex; flex-wrap: wrap; gap: 1.6rem; margin: 0; text-align: center }
 dl div { display: flex; flex-direction: column; white-space: nowrap }

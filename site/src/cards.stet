@@ -1,6 +1,7 @@
 // What's shown over the lake before a run, during a pause, and afterward.
 import ./game
 import ./legend { Legend }
+import ./picture/room { most_card_share }
 import ./rules/lake { Lake }
 import ./rules/run { Ending, Run }
 
@@ -91,7 +92,7 @@ pub view Paused() {
 pub view Result(run: Run, ending: Ending) {
   (headline, lesson) = words_for(ending)
 
-  <section class="panel result">
+  <section class="panel result" style.--most-height="{100.0 * most_card_share}%">
     <hgroup role="status"><h2>{headline}</h2><p>{lesson}</p></hgroup>
     <dl>
       <Figure label="Points" count={run.points()} best={game.best_before.points else 0}/>

@@ -1,6 +1,6 @@
 import test_tabs { BrowserTab, css, wait }
 import ./picture/camera { Screen }
-import ./picture/overview { result_height }
+import ./picture/room { reserved_height }
 import ./playing { open_game }
 
 with test_tabs
@@ -69,7 +69,7 @@ test "the result keeps to its room, which is at most half of a phone that's held
     for height in heights {
       if max(width, height) < 480 { continue }
       tab.resize(width, height)
-      room = result_height(Screen { width: F64(width), height: F64(height) })
+      room = reserved_height(Screen { width: F64(width), height: F64(height) })
       expect tab.bounding_box(css(".result")).y >= F64(height) - room
       expect not tab.overflows_horizontally(css(".result, dl"))
       if width >= 480 and height <= 520 { expect room <= F64(height) / 2.0 }

@@ -5,9 +5,10 @@ import ./detail { Detail }
 import ./game
 import ./picture/backdrop { Backdrop }
 import ./picture/camera { Camera, Screen }
-import ./picture/overview { Overlay, pose_for }
+import ./picture/overview { pose_for }
 import ./picture/palette { palette_of }
 import ./picture/pen { Pen }
+import ./picture/room { Card, Overlay }
 import ./picture/scene { draw_scene }
 
 // A longer stall than this doesn't count as time in the game.
@@ -58,15 +59,17 @@ fn fit_to_window(pen: Pen) -> Screen {
   screen
 }
 
-// These follow the size of the browser's text, so only the layout knows how far they reach.
+// The toolbar and the card follow the size of the browser's text, so only the layout knows how far
+// they reach.
 fn measure_overlay(screen: Screen) -> Overlay {
   toolbar = document.query_selector(".toolbar") else panic("the toolbar is always there")
+  Overlay { toolbar_bottom: toolbar.get_bounding_client_rect().bottom, card: measure_card(screen) }
+}
+
+fn measure_card(screen: Screen) -> Card {
+  if game.is_result_hidden { return :hidden }
+  card = document.query_selector(".result")?.as<HTMLElement>() else return :coming
 
   // Its offset leaves out the card's slide into place.
-  card = document.query_selector(".result")?.as<HTMLElement>()
-  reach = card.map(it => screen.height - F64(it.offset_top)) else 0.0
-  Overlay {
-    toolbar: toolbar.get_bounding_client_rect().bottom,
-    card: if game.is_result_hidden { none } else { reach },
-  }
+  :shown(screen.height - F64(card.offset_top))
 }

@@ -1,6 +1,6 @@
 // Whole runs, played through the page.
 import test_tabs { BrowserTab, css, wait }
-import ./picture/overview { result_height }
+import ./picture/room { reserved_height }
 import ./picture/splashes { expect_a_ring_round_every_touch }
 import ./play { Play }
 import ./playing { camera_of, color_at, distance, open_game, pass_frames }
@@ -135,7 +135,7 @@ test "the cards fit the window, and the result stays clear of the rings" {
   expect tab.bounding_box(css(".instruments")).x >= 8.0
   tab.key_down("down")
   wait(4s)
-  room = result_height(Screen { width: F64(width), height: F64(height) })
+  room = reserved_height(Screen { width: F64(width), height: F64(height) })
   expect tab.bounding_box(css(".result")).height + 16.0 <= room
   expect not tab.overflows_horizontally(css(".result"))
 }
@@ -147,7 +147,7 @@ test "the result stays clear of the rings in a window that's both narrow and sho
   tab.click("Throw")
   tab.key_down("down")
   wait(4s)
-  room = result_height(Screen { width: F64(width), height: F64(height) })
+  room = reserved_height(Screen { width: F64(width), height: F64(height) })
   expect tab.bounding_box(css(".result")).y >= F64(height) - room
 }
 

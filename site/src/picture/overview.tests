@@ -1,6 +1,7 @@
 import ../rules/lake { Lake }
 import ../rules/pilots { Pilot, fly, push_toward }
 import ../rules/tilt { Tilt }
+import ./room { Card, reserved_height }
 
 const screens = [(1280.0, 800.0), (390.0, 800.0), (800.0, 360.0), (2560.0, 1080.0), (320.0, 480.0)]
 
@@ -10,7 +11,7 @@ fn expect_rings_seen_from(pose: Pose, run: Run, screen: Screen) {
     for degrees in 0..360 by 20 {
       rim = touch.arrival.place + Vector.toward(F64(degrees)) * reach_of(touch)
       at = camera.project(rim, height: touch.arrival.surface.height) else panic("it's behind")
-      expect 0.0 < at.x < screen.width and 0.0 < at.y < screen.height - result_height(screen)
+      expect 0.0 < at.x < screen.width and 0.0 < at.y < screen.height - reserved_height(screen)
 
       // The toolbar's two buttons have the top right corner.
       if screen.height >= 320.0 { expect at.x < screen.width - 104.0 or at.y > 54.4 }
@@ -22,7 +23,7 @@ fn expect_rings_seen_from(pose: Pose, run: Run, screen: Screen) {
     at = badge_point(camera, run.course.gates[index], decision) else panic("it's behind")
     expect 8.0 <= at.x <= screen.width - 8.0 and at.y >= 8.0
     if screen.height >= 320.0 {
-      expect at.y <= screen.height - result_height(screen) - 7.99
+      expect at.y <= screen.height - reserved_height(screen) - 7.99
       expect at.x < screen.width - 112.0 or at.y > 62.4
     }
   }
@@ -138,7 +139,9 @@ test "the rings are clear of the toolbar and of a card of any height, or of the 
   screen = Screen { width: F64(width), height: F64(height) }
   toolbar = 0.272 * screen.height * F64(toolbar_share) / 100.0
   card = card_share.map(share => 0.7 * screen.height * F64(share) / 100.0)
-  camera = Camera(overview(run, screen, overlay: Overlay { toolbar, card }), screen)
+  shown = card.map(reach => Card.shown(reach)) else Card.hidden
+  overlay = Overlay { toolbar_bottom: toolbar, card: shown }
+  camera = Camera(overview(run, screen, overlay: overlay), screen)
   for touch in run.touches {
     for degrees in 0..360 by 20 {
       rim = touch.arrival.place + Vector.toward(F64(degrees)) * reach_of(touch)
