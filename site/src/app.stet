@@ -1,11 +1,12 @@
 // A game in which the player steers a skipping stone across a reservoir.
 import icons { Icon }
 import site
-import ./cards { Paused, Result, Welcome }
+import ./cards { Paused, Welcome }
 import ./chart { Chart }
 import ./controls
 import ./game
 import ./instruments { Instruments, Joystick, Score }
+import ./result { Result }
 import ./sound
 import ./stage { Stage }
 

@@ -1,5 +1,5 @@
 import test_tabs { BrowserTab, css, wait }
-import ./playing { open_game, throw_stone }
+import ./playing { open_game }
 
 with test_tabs
 
@@ -123,34 +123,4 @@ test "a record from before there were gates stays, and gets points when a run en
   expect tab.texts(css("dl div"))[..2] == ["Points 0 Best 10", "Gates 0 of 5"]
   tab.reload()
   expect tab.texts(css(".lake.heron")) == ["Heron Reach Crossed ✓ 10 points"]
-}
-
-test "the result can be hidden and shown, and the next run's is shown again" {
-  set_time_limit(120s)
-  tab = open_game(width: 455, height: 217)
-  tab.click("Throw")
-  tab.key_down("down")
-  expect not tab.is_visible("Hide result")
-  wait(3s)
-  tab.click("Hide result")
-  wait(1s)
-  expect not tab.is_visible("It dug in") and tab.is_focused("Show result")
-  tab.press("enter")
-  expect tab.is_visible("It dug in") and tab.is_focused("Throw again")
-  tab.press("enter")
-  wait(3s)
-  expect tab.is_visible("It dug in") and tab.is_visible("Hide result")
-}
-
-test "a key that's held from the throw ends the run in its own way" {
-  set_time_limit(120s)
-  (key, headline, skips, meters) = each(
-    ("up", "It stalled", "1", "21"),
-    ("left", "It sliced in", "5", "36"),
-    ("right", "Out of speed", "5", "25"),
-  )
-  tab = throw_stone()
-  tab.key_down(key)
-  wait(9s)
-  expect tab.texts(css("h2")) == [headline] and tab.texts(css(".count"))[2..4] == [skips, meters]
 }

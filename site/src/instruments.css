@@ -56,7 +56,7 @@
 .joystick { width: 112px; height: 112px; margin: -56px; border: 2px solid rgb(255 255 255 / 0.35) }
 .joystick i { inset: 34px; background: rgb(255 255 255 / 0.5) }
 
-/* As on the cards, the layout goes by em, and the sizes of text by pixels. */
+/* As style.css explains, the layout goes by em, and the sizes of text by pixels. */
 
 @media (max-width: 26.25em) {
   .instruments { gap: 0.2em; padding-inline: 0.8em }

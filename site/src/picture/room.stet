@@ -3,15 +3,15 @@
 import ./camera { Screen }
 import ./gates { badge_reach }
 
-// The card never takes more than this share of the window's height, and scrolls instead. Its style
-// sheet is given the share from here.
+// The card never takes more than this share of the window's height, and scrolls instead.
+// result.css is given the share from here.
 pub const most_card_share = 0.7
 
-// These are the card's layouts, which its style sheet has under the same names.
-type Layout = wide | medium | stacked | sideways
+// These are the card's layouts, which result.css has under the same names.
+pub type Layout = wide | medium | stacked | sideways
 
 // The style sheet's limits are in em. These are the same limits at the usual font size of 16.
-fn usual_layout(screen: Screen) -> Layout {
+pub fn usual_layout(screen: Screen) -> Layout {
   if screen.width >= 480.0 and screen.height <= 520.0 { return :sideways }
   if screen.width <= 640.0 { return :stacked }
   if screen.width <= 900.0 { :medium } else { :wide }
