@@ -1,13 +1,12 @@
+import ./rules/helpers { rising, touch_on }
 import ./rules/surface { Surface }
 import ./rules/tilt { Tilt }
-import ./rules/touch { Arrival, Motion }
 import ./rules/vector { Vector }
 
 const wake_face = Surface { slope: Vector { y: 0.1763 }, wake: 1.0 }
 
 fn told(surface: Surface, nose: F64, edge: F64, speed: F64 = 12.0) -> (Outlook, Text) {
-  motion = Motion { speed, heading: 0.0, climb: -10.0, spin: 1.0 }
-  touch = Touch(Arrival { millis: 0, place: Vector {}, surface, motion, tilt: Tilt { nose, edge } })
+  touch = touch_on(surface, Tilt { nose, edge }, speed: speed)
   (outlook_of(touch), advice_for(touch))
 }
 
@@ -40,12 +39,10 @@ test "a bite takes the place of Clean, and of no other word or color" {
 
   // Each of these leaves as fast as it came, but none is a lift.
   for (wake, rise) in [(1e-6, 0.0), (1.0, 0.0), (1.0, 0.5)] {
-    surface = Surface { slope: Vector { y: rise.to_radians().tan() }, wake }
-    expect told(surface, 20.0 + rise, 12.0, speed: 6.0) == (:clean, "Bite")
+    expect told(rising(rise, wake: wake), 20.0 + rise, 12.0, speed: 6.0) == (:clean, "Bite")
   }
 }
 
 test "a lift at a poor angle is still gold, but its word says how to tip the stone" {
-  surface = Surface { slope: Vector { y: (7.0).to_radians().tan() }, wake: 1.0 }
-  expect told(surface, 27.0, 20.0) == (:lift, "Lean left")
+  expect told(rising(7.0, wake: 1.0), 27.0, 20.0) == (:lift, "Lean left")
 }

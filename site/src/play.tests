@@ -1,5 +1,6 @@
 import ./picture/camera { Camera, Screen }
-import ./rules/lake { Lake, expect_boats_afloat }
+import ./rules/helpers { expect_boats_afloat }
+import ./rules/lake { Lake }
 import ./rules/pilots { Pilot, fly }
 import ./rules/run { ended_at }
 

@@ -2,13 +2,12 @@ import test_tabs { BrowserTab, becomes_true, css, wait }
 import ../play { Play }
 import ../playing { color_at, distance, open_game, pass_frames }
 import ../rules/course { Gate }
+import ../rules/helpers { still }
 import ../rules/lake { Lake }
 import ../rules/tilt { Tilt }
-import ../rules/water { Water }
 import ./camera { Pose }
 
 const phone = Screen { width: 390.0, height: 800.0 }
-const still = Water { width: 1000.0 }
 
 fn with_gate_at(x: F64, y: F64) -> Run { Run(still, gates: [Gate { middle: Vector { x, y } }]) }
 

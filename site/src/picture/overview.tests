@@ -1,5 +1,5 @@
 import ../rules/lake { Lake }
-import ../rules/pilots { Pilot, fly, push_toward }
+import ../rules/pilots { Pilot, finished, finished_at_tilt, fly, push_toward }
 import ../rules/tilt { Tilt }
 import ./room { Card, reserved_height }
 
@@ -45,9 +45,7 @@ test "the last view holds every ring of a long run" {
 
 test "the last view holds every ring of a run that dives, or curls round" {
   push = Tilt { nose: each(-1.0, 0.0, 0.3), edge: each(-0.5, -0.2, 0.0, 0.35, 1.0) }
-  var run = Run(Lake.heron.water, gates: Lake.heron.gates)
-  while run.ending is none { run.tick(push) }
-  expect_every_ring_in_view(run)
+  expect_every_ring_in_view(finished(Run(Lake.heron.water, gates: Lake.heron.gates), push: push))
 }
 
 // A ring that's much flatter than this can't be told from a line.
@@ -66,10 +64,10 @@ test "the last view holds every ring of a run that turns, in each of the smaller
   (width, height) = each((320.0, 480.0), (360.0, 640.0), (568.0, 320.0), (640.0, 360.0))
   screen = Screen { width, height }
   for edge in -24..=24 by 3 {
-    var run = Run(Lake.heron.water, gates: Lake.heron.gates)
-    while run.ending is none {
-      run.tick(push_toward(run, Tilt { nose: 24.0, edge: F64(edge) }))
-    }
+    run = finished_at_tilt(Run(Lake.heron.water, gates: Lake.heron.gates), Tilt {
+      nose: 24.0,
+      edge: F64(edge),
+    })
 
     expect_rings_seen_from(overview(run, screen), run, screen)
   }
@@ -81,8 +79,7 @@ test "the rings are still rings on a small phone that's held sideways" {
 }
 
 test "in a narrow window, the toolbar doesn't cover the badge of the furthest gate" {
-  var run = Run(Lake.long.water, gates: Lake.long.gates)
-  while run.ending is none { run.tick(push_toward(run, Tilt { nose: 11.0 })) }
+  run = finished_at_tilt(Run(Lake.long.water, gates: Lake.long.gates), Tilt { nose: 11.0 })
   screen = Screen { width: each(200.0, 320.0), height: 320.0 }
   expect_rings_seen_from(overview(run, screen), run, screen)
 }
@@ -130,10 +127,7 @@ test "the rings are clear of the toolbar and of a card of any height, or of the 
   toolbar_share: Percent,
   card_share: Percent?,
 ) {
-  var run = Run(lake.water, gates: lake.gates)
-  while run.ending is none {
-    run.tick(push_toward(run, Tilt { nose: 22.0, edge: F64(edge) }))
-  }
+  run = finished_at_tilt(Run(lake.water, gates: lake.gates), Tilt { nose: 22.0, edge: F64(edge) })
 
   // The style sheets keep the toolbar to 27.2% of the window, and the card to 70%.
   screen = Screen { width: F64(width), height: F64(height) }

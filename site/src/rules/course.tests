@@ -1,21 +1,14 @@
 import ./boat { Boat }
+import ./helpers { still }
 import ./lake { Lake }
 import ./patch { Patch }
-import ./pilots { push_toward }
+import ./pilots { finished, push_toward }
 import ./run { Run }
 import ./surface { Surface }
 import ./tilt { Tilt }
 import ./water { Water }
 
-const still = Water { width: 1000.0 }
-
 fn passages(course: Course) -> List<Passage> { course.decisions.map(decision => decision.passage) }
-
-fn finished(water: Water, gates: [Gate], push: Tilt = Tilt {}) -> Run {
-  var run = Run(water, gates: gates)
-  while run.ending is none { run.tick(push) }
-  run
-}
 
 test "a stone passes at exactly 3 m, misses at 3.01 m, and can't come back for another try" {
   (x, passage) = each((13.0, Passage.passed), (7.0, :passed), (13.01, :missed), (6.99, :missed))
@@ -77,11 +70,12 @@ test "a hop from a swell at 6 degrees carves a gate, and one from 4 degrees or f
 test "a hop from still water that lands on a face just as it reaches a gate only passes it" {
   swell = Patch { middle: Vector { y: 18.5 }, radius: 6.0, waves: :swell(Vector { x: 1.0 }) }
   water = Water { ..still, patches: [swell] }
-  [first, second, ..] = finished(water, []).touches.map(it => it.arrival) else panic("it skips")
+  [first, second, ..] = finished(Run(water)).touches.map(it => it.arrival) else panic("it skips")
   expect first.surface.is_still() and second.surface.is_face()
 
   // The face does carve a gate that's a millimeter further on.
-  run = finished(water, [0.0, 0.001].map(y => Gate { middle: second.place + Vector { y } }))
+  gates = [0.0, 0.001].map(y => Gate { middle: second.place + Vector { y } })
+  run = finished(Run(water, gates: gates))
   expect passages(run.course) == [:passed, :carved]
   expect run.course.decisions.map(it => it.millis) == [second.millis, second.millis + 1]
 }
@@ -89,14 +83,15 @@ test "a hop from still water that lands on a face just as it reaches a gate only
 test "a stone whose run ends in the millisecond that it reaches a gate has passed" {
   boat = Boat { start: Vector { y: 10.0 }, bow: Vector { x: 1.0 } }
   (water, dive) = (each(still, Water { ..still, boats: [boat] }), Tilt { nose: -1.0 })
-  end = finished(water, [], push: dive).place()
-  run = finished(water, [0.0, 0.001].map(y => Gate { middle: end + Vector { y } }), push: dive)
+  end = finished(Run(water), push: dive).place()
+  gates = [0.0, 0.001].map(y => Gate { middle: end + Vector { y } })
+  run = finished(Run(water, gates: gates), push: dive)
   expect run.ending is some(:sank(_) | :hit_boat)
   expect run.course.decisions == [Decision { passage: :passed, millis: run.millis, place: end }]
 }
 
 test "left alone on Heron Reach, the stone passes one gate and goes to the left of two" {
-  run = finished(Lake.heron.water, Lake.heron.gates)
+  run = finished(Run(Lake.heron.water, gates: Lake.heron.gates))
   expect passages(run.course) == [:passed, :missed, :missed] and run.course.passed() == 1
   expect [1, 2].map(i => (Lake.heron.gates[i].middle - run.course.decisions[i].place).x.round())
     == [8.0, 19.0]
@@ -104,14 +99,14 @@ test "left alone on Heron Reach, the stone passes one gate and goes to the left 
 }
 
 test "left alone on Long Water, the stone misses two gates" {
-  run = finished(Lake.long.water, Lake.long.gates)
+  run = finished(Run(Lake.long.water, gates: Lake.long.gates))
   expect passages(run.course) == [:missed, :missed] and run.meters() == 93 and run.points() == 0
 }
 
 // Lays a gate on or off a hands-off run's path for each of `wanted`, and flies the run again.
 fn flown_for(water: Water, wanted: [Passage]) -> Run {
   var gates = List<Gate>()
-  for touch in finished(water, []).touches {
+  for touch in finished(Run(water)).touches {
     passage = wanted.get(gates.size) else break
     if touch.arrival.surface.is_face() != (passage == :carved) { continue }
 
@@ -119,7 +114,7 @@ fn flown_for(water: Water, wanted: [Passage]) -> Run {
     gates.push(Gate { middle: touch.arrival.place + Vector { x: aside, y: 0.1 } })
   }
 
-  run = finished(water, gates)
+  run = finished(Run(water, gates: gates))
   expect passages(run.course) == wanted
   run
 }

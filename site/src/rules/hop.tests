@@ -1,5 +1,6 @@
 import random
 import ./boat { Boat }
+import ./helpers { still }
 import ./lake { Lake }
 import ./patch { Patch }
 import ./touch { Share, Touch }
@@ -9,8 +10,6 @@ fn lob(y: F64, heading: F64 = 0.0) -> Arc {
   motion = Motion { speed: 10.0, heading, climb: 30.0, spin: 1.0 }
   Arc { start: 2000, from: Vector { y }, height: 0.0, motion }
 }
-
-const still = Water { width: 100.0 }
 
 test "a hop over still water comes down as fast as it went up" {
   hop = Hop(lob(10.0), still)
@@ -35,9 +34,10 @@ test "a hop ends early, and slower, on a crest" {
 }
 
 test "a hop may end on either shore" {
-  expect Hop(lob(92.0), still).obstacle == :far_shore
-  expect Hop(lob(91.0), still).obstacle == :water
-  expect Hop(lob(5.0, heading: 180.0), still).obstacle == :near_shore
+  water = Water { width: 100.0 }
+  expect Hop(lob(92.0), water).obstacle == :far_shore
+  expect Hop(lob(91.0), water).obstacle == :water
+  expect Hop(lob(5.0, heading: 180.0), water).obstacle == :near_shore
 }
 
 test "a hop clears a boat at its top, and hits one near its end" {

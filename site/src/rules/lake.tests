@@ -1,6 +1,7 @@
-import ./boat { Band, wake_radius }
+import ./boat { wake_radius }
+import ./helpers { expect_boats_afloat }
 import ./hop { to_seconds }
-import ./pilots { Pilot, fly, push_toward }
+import ./pilots { Pilot, finished_at_tilt, fly }
 import ./run { Run }
 import ./tilt { Tilt }
 import ./verdict { judge }
@@ -16,14 +17,6 @@ test "a stone that goes straight makes a fair start, but never gets across" {
   lake = each(Lake.heron, Lake.ferry, Lake.long)
   run = fly(lake, each(Pilot.idle, Pilot.level))
   expect run.skips() >= 10 and run.ending != :crossed
-}
-
-pub fn expect_boats_afloat(water: Water, seconds: F64) {
-  for boat in water.boats {
-    for spoke in Band.rail.spokes(boat.bow) {
-      expect not water.is_land(boat.place(seconds) + spoke)
-    }
-  }
 }
 
 test "every boat is wholly on the water late in a long run" {
@@ -69,9 +62,7 @@ fn measured_rise(water: Water, place: Vector, seconds: F64, heading: F64) -> F64
 
 // Holds a tilt for a whole run, and judges each touch again by the water's heights alone.
 fn expect_judged_by_true_shape(water: Water, wanted: Tilt) {
-  var run = Run(water)
-  while run.ending is none { run.tick(push_toward(run, wanted)) }
-  for touch in run.touches {
+  for touch in finished_at_tilt(Run(water), wanted).touches {
     arrival = touch.arrival
     (seconds, heading) = (to_seconds(arrival.millis), arrival.motion.heading)
     water_tilt = Tilt {

@@ -20,6 +20,18 @@ pub fn fly(lake: Lake, pilot: Pilot, reaction_millis: Int = 70) -> Run {
   run
 }
 
+// Flies a run to its end with one push held, which is none unless it's given.
+pub fn finished(take run: Run, push: Tilt = Tilt {}) -> Run {
+  while run.ending is none { run.tick(push) }
+  run
+}
+
+// Flies a run to its end with a steady hand, which keeps the stone as near a tilt as it can.
+pub fn finished_at_tilt(take run: Run, wanted: Tilt) -> Run {
+  while run.ending is none { run.tick(push_toward(run, wanted)) }
+  run
+}
+
 // The push that brings the stone toward a tilt, as a steady hand on the joystick would.
 pub fn push_toward(run: Run, wanted: Tilt) -> Tilt {
   error = (wanted - run.stone.tilt) / 8.0

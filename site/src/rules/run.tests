@@ -1,9 +1,8 @@
 import ./boat { Boat }
+import ./helpers { still }
 import ./lake { Lake }
 import ./patch { Patch }
-import ./pilots { fly, push_toward }
-
-const still = Water { width: 1000.0 }
+import ./pilots { finished, fly, push_toward }
 
 const rough = Water {
   width: 150.0,
@@ -17,12 +16,6 @@ const rough = Water {
   ],
 }
 
-fn finished(water: Water, push: Tilt = Tilt {}) -> Run {
-  var run = Run(water)
-  while run.ending is none { run.tick(push) }
-  run
-}
-
 test "the first touch comes where the throw's arc ends" {
   // The throw rises at 2.35 m/s from 0.9 m, so it's down after 0.731 s, at 14.82 m/s forward.
   var run = Run(still)
@@ -34,20 +27,20 @@ test "the first touch comes where the throw's arc ends" {
 }
 
 test "a sinking leaves rings, but isn't a skip" {
-  run = finished(still, push: Tilt { nose: -1.0 })
+  run = finished(Run(still), push: Tilt { nose: -1.0 })
   expect run.ending == :sank(:nose_first)
   expect run.touches.size == 1 and run.skips() == 0
 }
 
 test "landing on the far shore isn't a skip either" {
-  run = finished(Water { width: 12.0 })
+  run = finished(Run(Water { width: 12.0 }))
   expect run.ending == :crossed and run.skips() == 1 and run.meters() == 12
 }
 
 test "a stone that hits a boat stops there, and hasn't crossed" {
   // The throw is down to the deck's height by 7.1 m, and this boat's near side is at 9.15 m.
   boat = Boat { start: Vector { y: 10.0 }, bow: Vector { x: 1.0 } }
-  run = finished(Water { ..still, boats: [boat] })
+  run = finished(Run(Water { ..still, boats: [boat] }))
   expect run.ending == :hit_boat and run.touches.is_empty() and run.meters() == 9
 }
 
@@ -71,7 +64,7 @@ test "a stone that passes wide of a boat's bow flies on" {
 test "a stone doesn't fly through a boat's cabin" {
   // The throw is between 0.95 and 1.12 m up as it crosses this boat, whose roof is at 1.12 m.
   boat = Boat { start: Vector { x: -0.5, y: 5.9 }, bow: Vector { x: 1.0 } }
-  expect finished(Water { ..still, boats: [boat] }).ending == :hit_boat
+  expect finished(Run(Water { ..still, boats: [boat] })).ending == :hit_boat
 }
 
 test "a stone that comes back to its own shore has gone no distance" {
@@ -82,23 +75,8 @@ test "a stone that comes back to its own shore has gone no distance" {
     motion: Motion { ..throw.motion, heading: 180.0 },
   }
 
-  var run = Run { ..Run(still), hop: Hop(homeward, still) }
-  while run.ending is none { run.tick(Tilt {}) }
+  run = finished(Run { ..Run(still), hop: Hop(homeward, still) })
   expect run.ending == :came_back and run.skips() == 1 and run.meters() == 0
-}
-
-// The throw's own hop, moved so that it comes down at this spot. A stone left alone is well held.
-pub fn landed_at(water: Water, x: F64, y: F64) -> Run {
-  arc = Arc { ..throw, from: Vector { x, y: y - 10.83 } }
-  var run = Run { ..Run(water), hop: Hop(arc, water), trail: Trail(arc) }
-  while run.ending is none and run.touches.is_empty() { run.tick(Tilt {}) }
-  run
-}
-
-// A run that comes back to its own shore just after this moment.
-pub fn ended_at(water: Water, millis: Int) -> Run {
-  hop = Hop(Arc { ..throw, start: millis, from: Vector { y: -1.0 }, height: -1.0 }, water)
-  Run { ..Run(water), millis: hop.end, hop, ending: :came_back }
 }
 
 test "a stone that comes down on a headland stops there, with no skip and no points" {
@@ -124,7 +102,7 @@ test "on or beyond a shore's line, a headland makes no difference to the ending"
 }
 
 test "a stone that sinks just short of the far shore hasn't crossed" {
-  run = finished(Water { width: 11.0 }, push: Tilt { nose: -1.0 })
+  run = finished(Run(Water { width: 11.0 }), push: Tilt { nose: -1.0 })
   expect run.ending == :sank(:nose_first) and run.meters() == 10
 }
 
@@ -224,12 +202,12 @@ test "low skips are judged on the spot, on every lake" {
 
 test "a touch on a wake counts as a lift only if it adds speed" {
   // Left alone, the stone meets the first lake's wake more than once, but only once on a good face.
-  run = finished(Lake.heron.water)
+  run = finished(Run(Lake.heron.water))
   expect run.touches.count(touch => touch.arrival.surface.wake > 0.0) > 1 and run.lifts() == 1
 }
 
 test "a stone that's left alone starts flat, and wobbles more as the run takes its spin" {
-  run = finished(Lake.heron.water)
+  run = finished(Run(Lake.heron.water))
   wobble = run.touches.map(touch => touch.arrival.tilt.edge.abs())
   expect wobble[..4].all(edge => edge < 1.0) and wobble[20..].any(edge => edge > 5.0)
 }

@@ -1,25 +1,24 @@
+import ./helpers { rising, touch_on }
+
 // Water that rises by about 10 degrees.
 const ramp = Surface { slope: Vector { y: 0.1763 } }
 const bank_to_right = Surface { slope: Vector { x: -0.1763 } }
-
-fn touch(surface: Surface, tilt: Tilt, speed: F64 = 14.0, spin: F64 = 1.0) -> Touch {
-  motion = Motion { speed, heading: 0.0, climb: -10.0, spin }
-  Touch(Arrival { millis: 0, place: Vector {}, surface, motion, tilt })
-}
 
 fn leaving(touched: Touch) -> Motion {
   :skipped(motion) = touched.outcome else panic("the stone sank")
   motion
 }
 
+fn speed_after(touched: Touch) -> F64 { leaving(touched).speed.round_to(3) }
+
 test "the angle that counts is to the water, and not to the horizon" {
-  expect touch(Surface {}, Tilt { nose: 8.0 }).is_skip()
-  expect touch(ramp, Tilt { nose: 8.0 }).outcome == :sank(:nose_first)
-  expect touch(Surface {}, Tilt { nose: 50.0 }).outcome == :sank(:too_steep)
-  expect touch(ramp, Tilt { nose: 50.0 }).is_skip()
-  expect touch(Surface {}, Tilt { nose: 20.0, edge: 45.0 }).outcome == :sank(:edge_first)
-  expect touch(bank_to_right, Tilt { nose: 20.0, edge: 45.0 }).is_skip()
-  expect touch(bank_to_right, Tilt { nose: 20.0, edge: -35.0 }).outcome == :sank(:edge_first)
+  expect touch_on(Surface {}, Tilt { nose: 8.0 }).is_skip()
+  expect touch_on(ramp, Tilt { nose: 8.0 }).outcome == :sank(:nose_first)
+  expect touch_on(Surface {}, Tilt { nose: 50.0 }).outcome == :sank(:too_steep)
+  expect touch_on(ramp, Tilt { nose: 50.0 }).is_skip()
+  expect touch_on(Surface {}, Tilt { nose: 20.0, edge: 45.0 }).outcome == :sank(:edge_first)
+  expect touch_on(bank_to_right, Tilt { nose: 20.0, edge: 45.0 }).is_skip()
+  expect touch_on(bank_to_right, Tilt { nose: 20.0, edge: -35.0 }).outcome == :sank(:edge_first)
 }
 
 test "one wave is a ramp or a bank, depending on the heading" {
@@ -32,60 +31,55 @@ test "a wave is judged from the way that the stone is going" {
   // The ramp faces a stone that's going straight across, so it falls away from one that's
   // returning.
   (heading, nose, edge) = each((0.0, -2.0, 0.0), (90.0, 8.0, -10.0), (180.0, 18.0, 0.0))
-  motion = Motion { speed: 14.0, heading, climb: -10.0, spin: 1.0 }
-  arrival = Arrival { millis: 0, place: Vector {}, surface: ramp, motion, tilt: Tilt { nose: 8.0 } }
-  angle = arrival.angle_to_water()
+  touched = touch_on(ramp, Tilt { nose: 8.0 }, heading: heading)
+  angle = touched.arrival.angle_to_water()
   expect angle.nose.is_near(nose, 0.01) and angle.edge.is_near(edge, 0.01)
-  expect Touch(arrival).is_skip() == (heading != 0.0)
+  expect touched.is_skip() == (heading != 0.0)
 }
 
 test "a clean touch keeps more speed than a clumsy one" {
-  clean = leaving(touch(Surface {}, Tilt { nose: 20.0 }))
+  clean = leaving(touch_on(Surface {}, Tilt { nose: 20.0 }))
   expect clean.speed.is_near(13.552, 0.001)
-  expect leaving(touch(Surface {}, Tilt { nose: 40.0 })).speed < clean.speed - 1.0
+  expect leaving(touch_on(Surface {}, Tilt { nose: 40.0 })).speed < clean.speed - 1.0
 }
 
 test "a ramp throws the stone higher, but no faster" {
-  flat = leaving(touch(Surface {}, Tilt { nose: 20.0 }))
-  ramped = leaving(touch(ramp, Tilt { nose: 30.0 }))
+  flat = leaving(touch_on(Surface {}, Tilt { nose: 20.0 }))
+  ramped = leaving(touch_on(ramp, Tilt { nose: 30.0 }))
   expect ramped.climb.is_near(flat.climb + 10.0, 0.01)
   expect ramped.speed.is_near(flat.speed, 0.001)
 }
 
 test "the stone turns toward its lower edge, and further on a bank or with less spin" {
   right = Tilt { nose: 20.0, edge: 10.0 }
-  turned = leaving(touch(Surface {}, right)).heading
+  turned = leaving(touch_on(Surface {}, right)).heading
   expect turned > 3.0
-  expect leaving(touch(Surface {}, Tilt { ..right, edge: -10.0 })).heading == -turned
-  expect leaving(touch(bank_to_right, right)).heading > 2.0 * turned
-  expect leaving(touch(Surface {}, right, spin: 0.2)).heading > 1.4 * turned
+  expect leaving(touch_on(Surface {}, Tilt { ..right, edge: -10.0 })).heading == -turned
+  expect leaving(touch_on(bank_to_right, right)).heading > 2.0 * turned
+  expect leaving(touch_on(Surface {}, right, spin: 0.2)).heading > 1.4 * turned
 }
 
 test "a wake's face lifts the stone, and its back doesn't" {
-  expect leaving(touch(Surface { ..ramp, wake: 1.0 }, Tilt { nose: 30.0 })).speed > 16.0
-  expect leaving(touch(Surface { ..-ramp, wake: 1.0 }, Tilt { nose: 10.0 })).speed < 14.0
+  expect leaving(touch_on(Surface { ..ramp, wake: 1.0 }, Tilt { nose: 30.0 })).speed > 16.0
+  expect leaving(touch_on(Surface { ..-ramp, wake: 1.0 }, Tilt { nose: 10.0 })).speed < 14.0
 }
 
 test "a wake lifts a stone that meets it at a poor angle, but by less" {
-  face = Surface { slope: Vector { y: rise_of(7.0) }, wake: 1.0 }
-  lifted = touch(face, Tilt { nose: 27.0, edge: 20.0 }, speed: 12.0)
+  lifted = touch_on(rising(7.0, wake: 1.0), Tilt { nose: 27.0, edge: 20.0 }, speed: 12.0)
   expect lifted.is_lift() and speed_after(lifted) == 14.001
 }
 
 test "chop drains both speed and spin" {
-  still = leaving(touch(Surface {}, Tilt { nose: 20.0 }))
-  choppy = leaving(touch(Surface { chop: 1.0 }, Tilt { nose: 20.0 }))
+  still = leaving(touch_on(Surface {}, Tilt { nose: 20.0 }))
+  choppy = leaving(touch_on(Surface { chop: 1.0 }, Tilt { nose: 20.0 }))
   expect choppy.speed < still.speed - 1.0 and choppy.spin < still.spin - 0.04
 }
 
 const lean = Tilt { nose: 20.0, edge: 12.0 }
 
-fn rise_of(degrees: F64) -> F64 { degrees.to_radians().tan() }
-fn speed_after(touched: Touch) -> F64 { leaving(touched).speed.round_to(3) }
-
 test "a steady lean to either side bites, and turns and spins as it always did" {
   side = each(-1.0, 1.0)
-  bite = touch(Surface {}, Tilt { ..lean, edge: 12.0 * side }, speed: 15.0)
+  bite = touch_on(Surface {}, Tilt { ..lean, edge: 12.0 * side }, speed: 15.0)
   expect bite.is_bite() and not bite.is_lift() and speed_after(bite) == 14.731
   expect leaving(bite).heading.is_near(4.536 * side, 1e-9)
   expect leaving(bite).spin.is_near(0.9742, 1e-9)
@@ -95,38 +89,36 @@ test "a steady lean to either side bites, and turns and spins as it always did" 
 }
 
 test "a bite's bounds are inclusive" {
-  expect speed_after(touch(Surface {}, Tilt { nose: 15.0, edge: 8.0 }, speed: 16.0)) == 15.709
-  expect speed_after(touch(Surface {}, Tilt { nose: 25.0, edge: -15.0 }, speed: 16.0)) == 15.483
+  expect speed_after(touch_on(Surface {}, Tilt { nose: 15.0, edge: 8.0 }, speed: 16.0)) == 15.709
+  expect speed_after(touch_on(Surface {}, Tilt { nose: 25.0, edge: -15.0 }, speed: 16.0)) == 15.483
   side = each(-1.0, 1.0)
   for (nose, edge) in [(20.0, 7.9), (20.0, 15.1), (14.9, 12.0), (25.1, 12.0)] {
-    expect not touch(Surface {}, Tilt { nose, edge: edge * side }, speed: 16.0).is_bite()
+    expect not touch_on(Surface {}, Tilt { nose, edge: edge * side }, speed: 16.0).is_bite()
   }
 }
 
 test "on a bank, the lean that bites is measured from the water" {
-  bank = Surface { slope: Vector { x: -rise_of(10.0) } }
+  bank = Surface { slope: Vector { x: -rising(10.0).slope.y } }
   (steep, shallow) =
-    (touch(bank, Tilt { ..lean, edge: 22.0 }, speed: 15.0), touch(bank, lean, speed: 15.0))
+    (touch_on(bank, Tilt { ..lean, edge: 22.0 }, speed: 15.0), touch_on(bank, lean, speed: 15.0))
   expect steep.is_bite() and speed_after(steep) == 14.731
   expect not shallow.is_bite() and speed_after(shallow) == 14.515
 }
 
 test "nothing bites in chop, however faint" {
   (chop, speed) = each((1.0, 12.381), (1e-9, 14.331))
-  choppy = touch(Surface { chop }, lean, speed: 15.0)
+  choppy = touch_on(Surface { chop }, lean, speed: 15.0)
   expect not choppy.is_bite() and speed_after(choppy) == speed
 }
 
 test "a bite comes on top of a wake's lift" {
-  face = Surface { slope: Vector { y: rise_of(7.0) }, wake: 1.0 }
-  lifted = touch(face, Tilt { ..lean, nose: 27.0 }, speed: 12.0)
+  lifted = touch_on(rising(7.0, wake: 1.0), Tilt { ..lean, nose: 27.0 }, speed: 12.0)
   expect lifted.is_bite() and lifted.is_lift() and speed_after(lifted) == 15.051
 }
 
 // A lean that bites, on a wake of this strength that rises by so many degrees.
 fn bite_in_wake(wake: F64, rise: F64, speed: F64) -> Touch {
-  surface = Surface { slope: Vector { y: rise_of(rise) }, wake }
-  touch(surface, Tilt { ..lean, nose: lean.nose + rise }, speed: speed)
+  touch_on(rising(rise, wake: wake), Tilt { ..lean, nose: lean.nose + rise }, speed: speed)
 }
 
 test "in a wake, a bite that isn't a lift leaves no faster than it came" {
@@ -144,14 +136,14 @@ test "in a wake, a bite is whole if there's room for it, or if the touch is a li
 }
 
 test "a bite doesn't save a stone that's too slow" {
-  slow = touch(Surface {}, lean, speed: 4.2)
+  slow = touch_on(Surface {}, lean, speed: 4.2)
   expect slow.outcome == :sank(:too_slow) and not slow.is_bite()
 }
 
 test "outside a wake, a slow stone's bite is cut short so that it still loses speed" {
   (speed, left_with) = each((11.3, 11.196), (11.1, 11.0), (6.0, 5.9), (4.4, 4.3))
   for (surface, nose) in [(Surface {}, 20.0), (ramp, 30.0)] {
-    bite = touch(surface, Tilt { ..lean, nose }, speed: speed, spin: 0.1)
+    bite = touch_on(surface, Tilt { ..lean, nose }, speed: speed, spin: 0.1)
     expect bite.is_bite() and not bite.is_lift() and speed_after(bite) == left_with
   }
 }
