@@ -30,11 +30,12 @@ fn dot(tab: BrowserTab, name: Str) -> F64 {
   tab.attribute(css(".dial circle"), name)?.to_float() else panic("the dial has no dot")
 }
 
-// Moves the page and its twin on together, with no key held.
-pub fn pass_frames(edit twin: Play, frames: Int) {
+// A twin is a Play that a test keeps level with the page's, to know what the page should show. This
+// moves them on together, and `push` has to be that of the keys that are held.
+pub fn pass_frames(edit twin: Play, frames: Int, push: Tilt = Tilt {}) {
   for _ in 0..frames {
     wait(200ms)
-    twin.advance(0.2, Tilt {})
+    twin.advance(0.2, push)
   }
 }
 

@@ -73,18 +73,15 @@ test "a good pilot crosses by the keys, sees every touch light up, and goes on t
   tab = open_game(width: 700, height: 540)
   tab.click("Throw")
   var twin = fly_alongside(tab, :heron, :hunting, 200ms)
-  screen = Screen { width: 700.0, height: 540.0 }
   var seen = 0
   while seen < twin.run.touches.size {
-    wait(200ms)
-    twin.advance(0.2, Tilt {})
+    pass_frames(edit twin, 1)
 
     // Some touches are due exactly at a frame, where the two clocks may round to different sides.
     while seen < twin.run.touches.size and twin.seconds_since_replay(seen) >= 0.001 {
       arrival = twin.run.touches[seen].arrival
-      camera = Camera(pose_for(twin, screen, false), screen)
-      at = camera.project(arrival.place, height: arrival.surface.height) else panic("it's in view")
-      expect tab.color_at(css("canvas"), at.x, at.y).r > 170
+      at = camera_of(tab, twin).project(arrival.place, height: arrival.surface.height)
+      expect color_at(tab, at).r > 170
       seen += 1
     }
   }

@@ -43,8 +43,7 @@ test "a gate that wasn't reached goes when the run ends" {
   tab.click("Throw")
   tab.key_down("down")
   while twin.run.ending is none {
-    wait(200ms)
-    twin.advance(0.2, Tilt { nose: -1.0 })
+    pass_frames(edit twin, 1, push: Tilt { nose: -1.0 })
     buoy = camera_of(tab, twin).project(Lake.heron.gates[0].left())
     expect shows(tab, buoy, :next) == (twin.run.ending is none)
   }
