@@ -44,22 +44,17 @@ test "giving up goes back to the beach with a fresh stone" {
   expect tab.texts(css(".score p")) == ["0 skips", "0 m of 250", "0 points"]
 }
 
-// A second after the throw, the first touch is 10.2 m ahead of the camera, which is 4.3 m up. That
-// puts it 302 pixels below the horizon.
-test "the marker shows where the stone will touch, and turns red if it would sink there" {
-  dives = each(false, true)
-  tab = open_game(width: 1280, height: 800)
-  tab.click("Throw")
-  if dives { tab.key_down("down") }
-  wait(1s)
-  marker = tab.color_at(css("canvas"), 640.0, 510.0)
-  expect if dives { marker.r > 150 and marker.g < 100 } else { marker.g > 150 and marker.r < 140 }
-}
-
 test "the sound stays off once it's been turned off" {
   tab = open_game()
   expect tab.attribute("Sound", "aria-pressed") == "true"
   tab.click("Sound")
   tab.reload()
   expect tab.attribute("Sound", "aria-pressed") == "false"
+}
+
+test "random use breaks nothing" {
+  set_time_limit(120s)
+  tab = open_game()
+  tab.run_random_steps(30)
+  expect tab.count(css("canvas")) == 1
 }

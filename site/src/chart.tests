@@ -3,6 +3,27 @@ import ./playing { open_game, throw_stone }
 
 with test_tabs
 
+test "the map shows the lake, the trail and the stone" {
+  tab = throw_stone()
+  wait(2s)
+  expect tab.count(css(".chart .wake")) == 3 and tab.count(css(".chart .chop")) == 3
+  expect tab.attribute(css(".trail"), "points") == "0.0,0.0 0.0,10.8 0.0,14.8"
+  expect tab.attribute(css(".stone"), "transform") == "translate(0 14.8) rotate(0)"
+
+  // The first boat starts at x = 16.6, and has gone 1.3 m to the right.
+  expect tab.count(css(`.wake[points="-13.1,57.0 17.9,46.0 -13.1,35.0"]`)) == 1
+}
+
+test "the map's arrow turns the way that the stone does" {
+  tab = throw_stone()
+  tab.key_down("right")
+  wait(1600ms)
+
+  // A lean of about 27 degrees turns a fresh stone by 10. The map's y points up, so that's
+  // negative.
+  expect (tab.attribute(css(".stone"), "transform") else "").ends_with("rotate(-10)")
+}
+
 test "the map has each lake's gates in their places" {
   (lake, middles): (Literal, List<(Int, Int)>) = each(
     (".lake.heron", [(30, 0), (84, 10), (124, 22), (192, 8), (222, -12)]),

@@ -80,27 +80,6 @@ test "the word is Bite just while a lean takes the dot through a biting zone" {
   expect not tab.is_visible("Bite")
 }
 
-test "the map shows the lake, the trail and the stone" {
-  tab = throw_stone()
-  wait(2s)
-  expect tab.count(css(".chart .wake")) == 3 and tab.count(css(".chart .chop")) == 3
-  expect tab.attribute(css(".trail"), "points") == "0.0,0.0 0.0,10.8 0.0,14.8"
-  expect tab.attribute(css(".stone"), "transform") == "translate(0 14.8) rotate(0)"
-
-  // The first boat starts at x = 16.6, and has gone 1.3 m to the right.
-  expect tab.count(css(`.wake[points="-13.1,57.0 17.9,46.0 -13.1,35.0"]`)) == 1
-}
-
-test "the map's arrow turns the way that the stone does" {
-  tab = throw_stone()
-  tab.key_down("right")
-  wait(1600ms)
-
-  // A lean of about 27 degrees turns a fresh stone by 10. The map's y points up, so that's
-  // negative.
-  expect (tab.attribute(css(".stone"), "transform") else "").ends_with("rotate(-10)")
-}
-
 test "the dial shows the angle to the wave that's coming, and not to the horizon" {
   set_time_limit(120s)
   tab = throw_stone()

@@ -1,7 +1,7 @@
 import test_tabs { BrowserTab, css, wait }
 import ./picture/camera { Screen }
 import ./picture/room { reserved_height }
-import ./playing { open_game }
+import ./playing { open_game, throw_stone }
 
 with test_tabs
 
@@ -29,68 +29,64 @@ test "the first card doesn't cover the title on a small phone that's held sidewa
 const widths = [320, 360, 420, 421, 480, 568, 640, 641, 712, 760, 761, 900, 901, 1024, 1920]
 const heights = [320, 360, 420, 421, 480, 520, 521, 540, 541, 640, 800, 1138]
 
-fn expect_apart_in_any_window(tab: BrowserTab, parts: [Literal]) {
-  for width in widths {
-    for height in heights {
-      if max(width, height) < 480 { continue }
-      tab.resize(width, height)
-      expect_apart(tab, parts)
-      for part in parts {
-        box = tab.bounding_box(css(part))
-        expect 0.0 <= box.x <= F64(width) - box.width and 0.0 <= box.y <= F64(height) - box.height
-      }
-    }
+const other_windows: List<(Int, Int)> = [(1280, 800), (700, 540), (740, 360)]
+
+fn in_any_window(tab: BrowserTab, check: fn(Screen)) {
+  for (width, height) in widths.flat_map(width => heights.map(it => (width, it))) + other_windows {
+    if max(width, height) < 480 { continue }
+    tab.resize(width, height)
+    check(Screen { width: F64(width), height: F64(height) })
   }
 }
 
-test "the parts of the first screen fit any window, and none covers another" {
-  set_time_limit(3m)
-  expect_apart_in_any_window(open_game(), [".title", ".welcome", ".toolbar"])
+fn expect_apart_on_screen(tab: BrowserTab, screen: Screen, parts: [Literal]) {
+  expect_apart(tab, parts)
+  for part in parts {
+    box = tab.bounding_box(css(part))
+    expect 0.0 <= box.x <= screen.width - box.width and 0.0 <= box.y <= screen.height - box.height
+  }
 }
 
 // These are the widest figures that each lake can show.
 const full_records = `{"bests":{"heron":{"meters":249,"skips":100,"points":350},"ferry":{"meters":319,"skips":100,"points":470},"long":{"meters":419,"skips":100,"points":770}}}`
 
-test "the first screen still fits when every lake has points" {
-  set_time_limit(3m)
+test "the first screen fits any window, with or without records, and no part covers another" {
+  set_time_limit(6m)
   tab = open_game()
-  tab.store(:local, "records", full_records)
-  expect_apart_in_any_window(tab, [".title", ".welcome", ".toolbar"])
-}
-
-test "the result keeps to its room, which is at most half of a phone that's held sideways" {
-  set_time_limit(3m)
-  tab = open_game()
-  tab.store(:local, "records", full_records)
-  tab.click("Throw")
-  tab.key_down("down")
-  wait(4s)
-  for width in widths {
-    for height in heights {
-      if max(width, height) < 480 { continue }
-      tab.resize(width, height)
-      room = reserved_height(Screen { width: F64(width), height: F64(height) })
-      expect tab.bounding_box(css(".result")).y >= F64(height) - room
-      expect not tab.overflows_horizontally(css(".result, dl"))
-      if width >= 480 and height <= 520 { expect room <= F64(height) / 2.0 }
-    }
-  }
+  if each(false, true) { tab.store(:local, "records", full_records) }
+  in_any_window(tab, screen => {
+    expect_apart_on_screen(tab, screen, [".title", ".welcome", ".toolbar"])
+    title = tab.bounding_box(css(".title"))
+    expect tab.bounding_box(css(".welcome")).y > title.y + title.height
+    expect not tab.overflows_horizontally(css(".welcome"))
+  })
 }
 
 test "the instruments fit any window, and none covers another" {
   set_time_limit(3m)
-  tab = open_game()
-  tab.click("Throw")
-  expect_apart_in_any_window(tab, [".score", ".toolbar", ".chart", ".instruments"])
+  tab = throw_stone()
+  in_any_window(tab, screen => {
+    expect_apart_on_screen(tab, screen, [".score", ".toolbar", ".chart", ".instruments"])
+    expect tab.bounding_box(css(".instruments")).x >= 8.0
+  })
 }
 
-test "the result fits any window, and leaves the sound button clear" {
-  set_time_limit(3m)
+test "the result keeps to its room in any window, with or without records, clear of the toolbar" {
+  set_time_limit(6m)
   tab = open_game()
+  if each(false, true) { tab.store(:local, "records", full_records) }
   tab.click("Throw")
   tab.key_down("down")
   wait(4s)
-  expect_apart_in_any_window(tab, [".toolbar", ".result"])
+  in_any_window(tab, screen => {
+    expect_apart_on_screen(tab, screen, [".toolbar", ".result"])
+    (card, room) = (tab.bounding_box(css(".result")), reserved_height(screen))
+    expect card.y >= screen.height - room and card.height + 16.0 <= room
+    expect not tab.overflows_horizontally(css(".result, dl"))
+
+    // A phone that's held sideways keeps at least half of its height for the rings.
+    if screen.width >= 480.0 and screen.height <= 520.0 { expect room <= screen.height / 2.0 }
+  })
 }
 
 test "the pause card fits the smallest windows" {

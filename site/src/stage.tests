@@ -1,6 +1,5 @@
-// Whole runs, played through the page.
+// The frame loop, and whole runs that are played through it.
 import test_tabs { BrowserTab, css, wait }
-import ./picture/room { reserved_height }
 import ./picture/splashes { expect_a_ring_round_every_touch }
 import ./play { Play }
 import ./playing { camera_of, color_at, distance, open_game, pass_frames }
@@ -119,38 +118,4 @@ test "the page cuts to the last view just if the browser asks for reduced motion
   expect distance(tab.color_at(css("canvas"), 471.0, 70.0), "#fff0c4") < 30
   wait(200ms)
   expect (distance(tab.color_at(css("canvas"), 471.0, 70.0), "#fff0c4") > 60) == is_calm
-}
-
-test "the cards fit the window, and the result stays clear of the rings" {
-  set_time_limit(120s)
-  (width, height) = each((1280, 800), (700, 540), (360, 640), (740, 360))
-  tab = open_game(width: width, height: height)
-  title = tab.bounding_box(css(".title"))
-  expect tab.bounding_box(css(".welcome")).y > title.y + title.height
-  expect not tab.overflows_horizontally(css(".welcome"))
-  tab.click("Throw")
-  expect tab.bounding_box(css(".instruments")).x >= 8.0
-  tab.key_down("down")
-  wait(4s)
-  room = reserved_height(Screen { width: F64(width), height: F64(height) })
-  expect tab.bounding_box(css(".result")).height + 16.0 <= room
-  expect not tab.overflows_horizontally(css(".result"))
-}
-
-test "the result stays clear of the rings in a window that's both narrow and short" {
-  set_time_limit(120s)
-  (width, height) = each((568, 320), (480, 320), (320, 480))
-  tab = open_game(width: width, height: height)
-  tab.click("Throw")
-  tab.key_down("down")
-  wait(4s)
-  room = reserved_height(Screen { width: F64(width), height: F64(height) })
-  expect tab.bounding_box(css(".result")).y >= F64(height) - room
-}
-
-test "random use breaks nothing" {
-  set_time_limit(120s)
-  tab = open_game()
-  tab.run_random_steps(30)
-  expect tab.count(css("canvas")) == 1
 }
