@@ -17,6 +17,13 @@ pub Surface is vector
 
 pub fn Surface.is_still(self) -> Bool { self == Surface {} }
 
+// Even the faintest edge of a wake counts.
+pub fn Surface.is_in_wake(self) -> Bool {
+  claim if @wake >= 0.0 { result == (@wake != 0.0) }
+
+  @wake > 0.0
+}
+
 // The rise for each meter of water that slopes at 5 degrees.
 const gentlest_face = (5.0).to_radians().tan()
 

@@ -1,25 +1,9 @@
-// What one touch of the water does to the stone.
+// What one touch of the water does to the stone. `rebound` follows a skip from step to step.
 import json { Json }
 import ./surface { Surface }
 import ./tilt { Tilt }
 import ./vector { Vector }
 import ./verdict { Fault, clumsiness, judge }
-
-// The most speed that one touch on a wake can add, in meters a second.
-const strongest_lift = 3.4
-
-// A wake moves slowly, so it can do nothing for a stone that's already this fast.
-const fastest_lifted = 19.0
-
-// A skip bites between these angles to the water, with the edge to either side.
-pub const least_bite_tilt = Tilt { nose: 15.0, edge: 8.0 }
-pub const most_bite_tilt = Tilt { nose: 25.0, edge: 15.0 }
-
-// The speed that a bite gives back.
-const full_bite = 0.4
-
-// Outside a wake, every skip costs more than 0.1 m/s, even one that bites.
-const least_loss = 0.100001
 
 pub type Speed = F64 where 0.0 <= it <= 100.0
 pub type Share = F64 where 0.0 <= it <= 1.0
@@ -58,7 +42,7 @@ pub type Touch { pub readonly arrival: Arrival, pub readonly outcome: Outcome }
     (leaving.speed > @arrival.motion.speed) == (unbitten_speed(@arrival) > @arrival.motion.speed)
   }
   // Outside a wake every skip costs speed, and anywhere it costs some spin.
-  claim if @outcome is :skipped(leaving) and @arrival.surface.wake == 0.0 {
+  claim if @outcome is :skipped(leaving) and not @arrival.surface.is_in_wake() {
     leaving.speed < @arrival.motion.speed - 0.1
   }
   claim if @outcome is :skipped(leaving) { leaving.spin <= 0.99 * @arrival.motion.spin }
@@ -66,10 +50,11 @@ pub type Touch { pub readonly arrival: Arrival, pub readonly outcome: Outcome }
 pub fn Touch.new(arrival: Arrival) -> Touch {
   claim identical(result.arrival, arrival)
 
-  // A bite adds 0.4 m/s wherever there's room for it. Any other skip gets nothing.
+  // A bite adds 0.4 m/s wherever there's room for it. Any other skip gets nothing. The loss outside
+  // a wake has to be more than 0.1 m/s, so it's a millionth over.
   claim if result.outcome is :skipped(leaving) {
     plain = unbitten_speed(arrival)
-    most = arrival.motion.speed - if arrival.surface.wake > 0.0 { 0.0 } else { 0.100001 }
+    most = arrival.motion.speed - if arrival.surface.is_in_wake() { 0.0 } else { 0.100001 }
     is_room = result.is_lift() or plain + 0.4 <= most
     leaving.speed == if not result.is_bite() { plain } else if is_room { plain + 0.4 } else { most }
   }
@@ -77,13 +62,13 @@ pub fn Touch.new(arrival: Arrival) -> Touch {
   // It doesn't change the turn or the spin, and the stone climbs as any does at that speed.
   claim if result.outcome is :skipped(leaving) {
     identical(leaving.heading, arrival.motion.heading + turn(arrival))
-      and leaving.spin == unbitten_spin(arrival)
+      and leaving.spin == spin_after_skip(arrival)
       and identical(leaving.climb, climb(arrival, leaving.speed))
   }
 
   // Even a bite that's cut short is better than none.
   claim if result.is_bite()
-      and arrival.surface.wake == 0.0
+      and not arrival.surface.is_in_wake()
       and result.outcome is :skipped(leaving) {
     leaving.speed > unbitten_speed(arrival)
   }
@@ -99,25 +84,154 @@ pub fn Touch.new(arrival: Arrival) -> Touch {
   }
 }
 
-proof fn slower_has_less_energy(slower: Motion, faster: Motion) {
-  claim if slower.speed < faster.speed - 0.1 and slower.spin <= 0.99 * faster.spin {
-    energy(slower) <= energy(faster)
+pub fn Touch.is_skip(self) -> Bool {
+  claim result == (judge(@arrival.motion.speed, @arrival.angle_to_water()) == :skip)
+
+  @outcome is :skipped(_)
+}
+
+// Whether a wake sent the stone off faster than it came. What a bite adds doesn't count.
+pub fn Touch.is_lift(self) -> Bool {
+  claim result == (@is_skip() and unbitten_speed(@arrival) > @arrival.motion.speed)
+
+  @is_skip() and speed_before_bite(@arrival) > @arrival.motion.speed
+}
+
+pub fn Touch.is_bite(self) -> Bool {
+  spec angle = @arrival.angle_to_water()
+  spec is_leaning = 8.0 <= angle.edge <= 15.0 or -15.0 <= angle.edge <= -8.0
+  claim result
+    == (@is_skip() and 15.0 <= angle.nose <= 25.0 and is_leaning and @arrival.surface.chop == 0.0)
+
+  @is_skip() and can_bite(@arrival)
+}
+
+// A skip costs speed and spin, a wake may add speed, and a bite may add more, up to a limit.
+fn rebound(arrival: Arrival) -> Motion {
+  claim result.spin <= 0.99 * arrival.motion.spin
+
+  speed = speed_after_bite(arrival)
+  Motion {
+    speed,
+    heading: arrival.motion.heading + turn(arrival),
+    climb: climb(arrival, speed),
+    spin: arrival.motion.spin * kept_by_skip(arrival).spin,
   }
 }
 
-proof fn some_bite_fits(plain: F64, arriving: Speed) {
-  claim if 0.0 <= plain < arriving - 0.12 {
-    plain + full_bite > plain and arriving - least_loss > plain
+// Shares of the stone's speed, of its spin, and of a wake's boost.
+data Shares { speed: F64, spin: F64, boost: F64 = 0.0 }
+
+const kept_at_best = Shares { speed: 0.968, spin: 0.976, boost: 1.0 }
+const lost_at_worst_angle = Shares { speed: 0.14, spin: 0.02, boost: 0.7 }
+const lost_in_full_chop = Shares { speed: 0.13, spin: 0.05 }
+
+// First, what it costs. Even a perfect skip loses a little, and a poor angle or chop loses more.
+fn kept_by_skip(arrival: Arrival) -> Shares {
+  miss: Share = clumsiness(arrival.angle_to_water())
+  chop: Share = arrival.surface.chop.clamp(0.0, 1.0)
+  Shares {
+    speed: kept_at_best.speed - lost_at_worst_angle.speed * miss - lost_in_full_chop.speed * chop,
+    spin: kept_at_best.spin - lost_at_worst_angle.spin * miss - lost_in_full_chop.spin * chop,
+    boost: kept_at_best.boost - lost_at_worst_angle.boost * miss,
   }
 }
 
-// These two are what every skip left with before there were bites.
+// Second, what a wake adds. The touch is a lift if that outweighs the cost.
+fn speed_before_bite(arrival: Arrival) -> F64 {
+  claim identical(result, unbitten_speed(arrival))
+
+  // The slowest skip is at 4 m/s and loses at least 3.2% of that, which is over 0.12 m/s.
+  claim if not arrival.surface.is_in_wake() and arrival.motion.speed >= 4.0 {
+    0.0 <= result < arrival.motion.speed - 0.12
+  }
+
+  kept = kept_by_skip(arrival)
+  arrival.motion.speed * kept.speed + wake_boost(arrival) * kept.boost
+}
+
+// The most speed that one touch on a wake can add, in meters a second.
+const strongest_boost = 3.4
+
+// A wake moves slowly, so it can do nothing for a stone that's already this fast.
+const fastest_boosted = 19.0
+
+// Only a face that rises ahead of the stone pushes it along, and fully from this many degrees.
+const full_boost_rise = 7.0
+
+fn wake_boost(arrival: Arrival) -> F64 {
+  claim if not arrival.surface.is_in_wake() { result == 0.0 }
+
+  if not arrival.surface.is_in_wake() { return 0.0 }
+  face = (arrival.water_tilt().nose / full_boost_rise).clamp(0.0, 1.0)
+  room = (fastest_boosted - arrival.motion.speed).clamp(0.0, strongest_boost)
+  room * face * min(arrival.surface.wake, 1.0)
+}
+
+// The speed that a bite gives back.
+const full_bite = 0.4
+
+// Third, what a bite adds.
+fn speed_after_bite(arrival: Arrival) -> F64 {
+  claim if not arrival.surface.is_in_wake() and arrival.motion.speed >= 4.0 {
+    0.0 <= result < arrival.motion.speed - 0.1
+  }
+
+  claim (result > arrival.motion.speed) == (unbitten_speed(arrival) > arrival.motion.speed)
+
+  before = speed_before_bite(arrival)
+  prove (before > arrival.motion.speed) == (unbitten_speed(arrival) > arrival.motion.speed)
+  if not can_bite(arrival) { return before }
+  is_lift = before > arrival.motion.speed
+  if is_lift { before + full_bite } else { min(before + full_bite, bite_limit(arrival)) }
+}
+
+// A skip bites between these angles to the water, with the edge to either side.
+pub const least_bite_tilt = Tilt { nose: 15.0, edge: 8.0 }
+pub const most_bite_tilt = Tilt { nose: 25.0, edge: 15.0 }
+
+fn can_bite(arrival: Arrival) -> Bool {
+  angle = arrival.angle_to_water()
+  least_bite_tilt.nose <= angle.nose <= most_bite_tilt.nose
+    and least_bite_tilt.edge <= angle.edge.abs() <= most_bite_tilt.edge
+    and arrival.surface.chop == 0.0
+}
+
+// Outside a wake every skip has to cost more than 0.1 m/s. The extra millionth makes that true of a
+// bite that's cut short, however the subtraction rounds.
+const least_loss = 0.100001
+
+// Last, what holds a bite back, unless it's on a lift. A slow stone's skip costs less than a full
+// bite gives, and only a lift may leave faster than it came.
+fn bite_limit(arrival: Arrival) -> F64 {
+  claim result <= arrival.motion.speed
+
+  arrival.motion.speed - if arrival.surface.is_in_wake() { 0.0 } else { least_loss }
+}
+
+// The stone turns toward its lower edge. A bank turns it further, and so does a fading spin.
+fn turn(arrival: Arrival) -> F64 {
+  carve = 0.42 * arrival.angle_to_water().edge + 0.9 * arrival.water_tilt().edge
+  carve * (1.5 - 0.6 * arrival.motion.spin)
+}
+
+// A high nose makes a high hop, and a ramp adds to it. A slow stone leaves more steeply, which
+// keeps its last hops long enough to steer.
+fn climb(arrival: Arrival, speed: F64) -> F64 {
+  kick = (3.5 + 0.36 * arrival.angle_to_water().nose) * (14.0 / speed).sqrt()
+  ramp = arrival.water_tilt().nose
+  kick + if ramp > 0.0 { ramp } else { 0.2 * ramp }
+}
+
+// These two say what a skip should leave with, apart from the code that works it out. The speed is
+// without any bite.
 spec fn unbitten_speed(arrival: Arrival) -> F64 {
   (miss, chop) = (clumsiness(arrival.angle_to_water()), arrival.surface.chop.clamp(0.0, 1.0))
-  arrival.motion.speed * (0.968 - 0.14 * miss - 0.13 * chop) + lift(arrival) * (1.0 - 0.7 * miss)
+  arrival.motion.speed * (0.968 - 0.14 * miss - 0.13 * chop)
+    + wake_boost(arrival) * (1.0 - 0.7 * miss)
 }
 
-spec fn unbitten_spin(arrival: Arrival) -> F64 {
+spec fn spin_after_skip(arrival: Arrival) -> F64 {
   (miss, chop) = (clumsiness(arrival.angle_to_water()), arrival.surface.chop.clamp(0.0, 1.0))
   arrival.motion.spin * (0.976 - 0.02 * miss - 0.05 * chop)
 }
@@ -147,96 +261,15 @@ pub proof fn loss_outlasts_the_hop(touch: Touch, landing: Motion) {
   }
 }
 
-pub fn Touch.is_skip(self) -> Bool {
-  claim result == (judge(@arrival.motion.speed, @arrival.angle_to_water()) == :skip)
-
-  @outcome is :skipped(_)
-}
-
-// Whether a wake sent the stone off faster than it came. What a bite adds doesn't count.
-pub fn Touch.is_lift(self) -> Bool {
-  claim result == (@is_skip() and unbitten_speed(@arrival) > @arrival.motion.speed)
-
-  @is_skip() and speed_before_bite(@arrival) > @arrival.motion.speed
-}
-
-pub fn Touch.is_bite(self) -> Bool {
-  spec angle = @arrival.angle_to_water()
-  spec is_leaning = 8.0 <= angle.edge <= 15.0 or -15.0 <= angle.edge <= -8.0
-  claim result
-    == (@is_skip() and 15.0 <= angle.nose <= 25.0 and is_leaning and @arrival.surface.chop == 0.0)
-
-  @is_skip() and can_bite(@arrival)
-}
-
-fn can_bite(arrival: Arrival) -> Bool {
-  angle = arrival.angle_to_water()
-  least_bite_tilt.nose <= angle.nose <= most_bite_tilt.nose
-    and least_bite_tilt.edge <= angle.edge.abs() <= most_bite_tilt.edge
-    and arrival.surface.chop == 0.0
-}
-
-fn rebound(arrival: Arrival) -> Motion {
-  claim result.spin <= 0.99 * arrival.motion.spin
-
-  miss: Share = clumsiness(arrival.angle_to_water())
-  chop: Share = arrival.surface.chop.clamp(0.0, 1.0)
-  speed = leaving_speed(arrival)
-  Motion {
-    speed,
-    heading: arrival.motion.heading + turn(arrival),
-    climb: climb(arrival, speed),
-    spin: arrival.motion.spin * (0.976 - 0.02 * miss - 0.05 * chop),
+proof fn slower_has_less_energy(slower: Motion, faster: Motion) {
+  claim if slower.speed < faster.speed - 0.1 and slower.spin <= 0.99 * faster.spin {
+    energy(slower) <= energy(faster)
   }
 }
 
-fn leaving_speed(arrival: Arrival) -> F64 {
-  claim if arrival.surface.wake == 0.0 and arrival.motion.speed >= 4.0 {
-    0.0 <= result < arrival.motion.speed - 0.1
+// A skip that has lost over 0.12 m/s has room for some bite, since it need only lose `least_loss`.
+proof fn some_bite_fits(plain: F64, arriving: Speed) {
+  claim if 0.0 <= plain < arriving - 0.12 {
+    plain + full_bite > plain and arriving - least_loss > plain
   }
-
-  claim (result > arrival.motion.speed) == (unbitten_speed(arrival) > arrival.motion.speed)
-
-  speed = speed_before_bite(arrival)
-  if not can_bite(arrival) { return speed }
-  if speed > arrival.motion.speed { return speed + full_bite }
-
-  // A slow stone loses less than a full bite, and only a lift may give more than the skip took.
-  loss = if arrival.surface.wake > 0.0 { 0.0 } else { least_loss }
-  min(speed + full_bite, arrival.motion.speed - loss)
-}
-
-fn speed_before_bite(arrival: Arrival) -> F64 {
-  claim if arrival.surface.wake <= 0.0 and arrival.motion.speed >= 4.0 {
-    0.0 <= result < arrival.motion.speed - 0.12
-  }
-
-  miss: Share = clumsiness(arrival.angle_to_water())
-  chop: Share = arrival.surface.chop.clamp(0.0, 1.0)
-  kept_speed = arrival.motion.speed * (0.968 - 0.14 * miss - 0.13 * chop)
-  kept_speed + lift(arrival) * (1.0 - 0.7 * miss)
-}
-
-// The speed that a wake adds. Only a face that rises ahead of the stone pushes it along.
-fn lift(arrival: Arrival) -> F64 {
-  claim if arrival.surface.wake == 0.0 { result == 0.0 }
-
-  if arrival.surface.wake <= 0.0 { return 0.0 }
-  face = (arrival.water_tilt().nose / 7.0).clamp(0.0, 1.0)
-  room = (fastest_lifted - arrival.motion.speed).clamp(0.0, strongest_lift)
-  room * face * min(arrival.surface.wake, 1.0)
-}
-
-// The stone turns toward its lower edge. A bank turns it further, and so does a fading spin.
-fn turn(arrival: Arrival) -> F64 {
-  carve = 0.42 * arrival.angle_to_water().edge + 0.9 * arrival.water_tilt().edge
-  carve * (1.5 - 0.6 * arrival.motion.spin)
-}
-
-// A high nose makes a high hop, and a ramp adds to it. A slow stone leaves more steeply, which
-// keeps its last hops long enough to steer.
-fn climb(arrival: Arrival, speed: F64) -> F64 {
-  kick = (3.5 + 0.36 * arrival.angle_to_water().nose) * (14.0 / speed).sqrt()
-  ramp = arrival.water_tilt().nose
-  kick + if ramp > 0.0 { ramp } else { 0.2 * ramp }
 }
