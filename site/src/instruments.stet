@@ -1,6 +1,6 @@
 // What the player reads while the stone is flying.
 import ./controls { full_drag }
-import ./outlook { Outlook, advice_for, outlook_of }
+import ./outlook { landing_of, outlook_of }
 import ./rules/run { Run }
 import ./rules/touch { Touch, least_bite_tilt, most_bite_tilt }
 import ./rules/verdict { best_nose, steepest_edge, steepest_nose }
@@ -45,16 +45,14 @@ view Callout(run: Run) {
 }
 
 pub view Instruments(run: Run) {
-  live coming = run.forecast()
+  live landing = landing_of(run)
 
   <div class="instruments">
-    if @coming is some(touch) {
-      <p id="advice" style.color={outlook_of(touch).color}>{advice_for(touch)}</p>
-      if touch.arrival.surface.is_face() {
-        <b id="face" style.background-color={Sign.carved.color}>"On a face"</b>
-      }
-    } else if run.hop.obstacle == :boat {
-      <p id="advice" style.color={Outlook.sink.color}>"Boat!"</p>
+    if @landing.word is some(word) {
+      <p id="advice" style.color={word.outlook.color}>{word.text}</p>
+    }
+    if @landing.touch is some(touch) and touch.arrival.surface.is_face() {
+      <b id="face" style.background-color={Sign.carved.color}>"On a face"</b>
     }
     <Gauge
       label="Speed"
@@ -62,7 +60,7 @@ pub view Instruments(run: Run) {
       share={run.speed() / 20.0}
       is_low={run.speed() < 6.0}
     />
-    <Dial coming={@coming}/>
+    <Dial coming={@landing.touch}/>
     <Gauge
       label="Spin"
       reading="{(100.0 * run.spin()).to_fixed(0)}%"

@@ -33,7 +33,7 @@ pub fn notes_for_touch(touch: Touch) -> List<Note> {
       Note { hertz: 2.0 * note.hertz, delay: 0.16 },
     ]
     :rough => [Note { ..note, seconds: 0.22, bend: 0.8 }]
-    :sink => [Note { hertz: 130.0, seconds: 0.3, volume: 0.4, bend: 3.0 }]
+    :stop => [Note { hertz: 130.0, seconds: 0.3, volume: 0.4, bend: 3.0 }]
   }
 }
 

@@ -1,12 +1,9 @@
 // Marks where the stone will touch, and where it would go from there with its present tilt.
 import browser
-import ../outlook { Outlook, outlook_of }
-import ../rules/hop { Hop, Obstacle }
+import ../outlook { Landing, Mark, ring_for }
+import ../rules/hop { Hop }
 import ../rules/run { Run }
-import ../rules/tilt { Tilt }
-import ../rules/touch { Arrival, Touch }
 import ../rules/vector { Vector }
-import ../rules/verdict { best_nose }
 import ../signs { Sign }
 import ./camera { Camera }
 import ./pen { Pen, fill_circle, stroke_boldly, trace_line, trace_ring }
@@ -15,19 +12,11 @@ const marker_radius = 0.55
 const diamond_reach = 1.0
 const millis_between_dots = 36
 
-// Where the marker goes, and its color. A hop that ends on a boat or a shore has none.
-fn marker_of(run: Run) -> (Arrival, Outlook)? {
-  claim if run.hop.obstacle == :headland { result is some((_, :sink)) }
-
-  if run.hop.obstacle == :headland { return (run.hop.arrival(run.water, run.stone.tilt), :sink) }
-  run.forecast().map(touch => (touch.arrival, outlook_of(touch)))
-}
-
-pub fn draw_guide(pen: Pen, camera: Camera, run: Run) {
-  (arrival, outlook) = marker_of(run) else return
+pub fn draw_guide(pen: Pen, camera: Camera, run: Run, landing: Landing) {
+  Mark { arrival, outlook } = landing.marker else return
   (place, height, color) = (arrival.place, arrival.surface.height, outlook.color)
   pen.stroke_style = color
-  if run.forecast()?.outcome is some(:skipped(leaving)) {
+  if landing.touch?.outcome is some(:skipped(leaving)) {
     draw_next_hop(pen, camera, run, Hop.after(arrival, leaving, run.water), color)
   }
 
@@ -45,14 +34,9 @@ pub fn draw_guide(pen: Pen, camera: Camera, run: Run) {
   pen.global_alpha = 1
 }
 
-// This goes over the stone, which would otherwise hide the marker just before each touch.
-pub fn draw_marker_rim(pen: Pen, camera: Camera, run: Run) {
-  (arrival, outlook) = marker_of(run) else return
-  draw_rim(pen, camera, arrival, outlook)
-}
-
 // A spot on a wave's face has the diamond of a carved gate round it.
-fn draw_rim(pen: Pen, camera: Camera, arrival: Arrival, outlook: Outlook) {
+pub fn draw_rim(pen: Pen, camera: Camera, mark: Mark) {
+  Mark { arrival, outlook } = mark
   (place, height) = (arrival.place, arrival.surface.height)
   pen.begin_path()
   trace_ring(pen, camera, place, height, marker_radius)
@@ -76,18 +60,5 @@ fn draw_next_hop(pen: Pen, camera: Camera, run: Run, hop: Hop, color: Str) {
     fill_circle(pen, dot, (0.035 * dot.scale).clamp(1.2, 3.0), color)
   }
 
-  arrival = hop.arrival(run.water, Tilt {})
-  draw_rim(pen, camera, arrival, best_outlook(hop.obstacle, arrival))
-}
-
-// There's time to tip the stone before it gets there, so this supposes that it's tipped well.
-fn best_outlook(obstacle: Obstacle, arrival: Arrival) -> Outlook {
-  match obstacle {
-    :far_shore => :clean
-    :near_shore | :headland | :boat => :sink
-    :water => outlook_of(Touch(Arrival {
-      ..arrival,
-      tilt: arrival.water_tilt() + Tilt { nose: best_nose },
-    }))
-  }
+  draw_rim(pen, camera, ring_for(hop, run.water))
 }

@@ -1,4 +1,5 @@
 import test_tabs { css, wait }
+import ../outlook { Outlook }
 import ../play { Play }
 import ../playing { camera_of, color_at, distance, open_game, pass_frames }
 import ../rules/lake { Lake }

@@ -1,12 +1,13 @@
 // Draws one frame, from back to front.
 import browser
+import ../outlook { Landing, landing_of }
 import ../play { Play }
 import ./arrow { draw_arrow }
 import ./backdrop { Backdrop }
 import ./boats { draw_boats }
 import ./camera { Camera }
 import ./gates { draw_gate_lines, draw_gates }
-import ./guide { draw_guide, draw_marker_rim }
+import ./guide { draw_guide, draw_rim }
 import ./palette { Palette }
 import ./pebble { draw_ghost, draw_pebble, draw_shadow }
 import ./pen { Pen }
@@ -34,9 +35,12 @@ pub fn draw_scene(
     none => {
       below = play.run.water.surface_at(play.run.place(), play.water_seconds())
       draw_shadow(pen, camera, play.run, below.height)
-      if play.run.millis > 0 { draw_guide(pen, camera, play.run) }
+      landing = if play.run.millis > 0 { landing_of(play.run) } else { Landing {} }
+      draw_guide(pen, camera, play.run, landing)
       draw_pebble(pen, camera, palette, play.run, play.clock)
-      if play.run.millis > 0 { draw_marker_rim(pen, camera, play.run) }
+
+      // This goes over the stone, which would otherwise hide the marker just before each touch.
+      if landing.marker is some(marker) { draw_rim(pen, camera, marker) }
       draw_arrow(pen, camera, play.run)
     }
     some(:crossed | :came_back | :ran_aground) => draw_pebble(pen, camera, palette, play.run, 0.0)

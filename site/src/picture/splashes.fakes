@@ -7,7 +7,7 @@ import ../playing { camera_of, color_at, pass_frames }
 // A ring lets some of the water through, so this goes by how green it is for its red.
 fn outlook_shown(pixel: TestColor) -> Outlook {
   match 100 * pixel.g / pixel.r {
-    0..=52 => :sink
+    0..=52 => :stop
     53..=77 => :rough
     78..=105 => :lift
     else => :clean

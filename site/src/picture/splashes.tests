@@ -34,7 +34,7 @@ test "the last view has a ring round every touch of a long run" with test_tabs {
   expect_a_ring_round_every_touch(tab, edit twin)
   expect twin.run.touches.size == 26 and twin.run.lifts() == 1
   outlooks = twin.run.touches.map(outlook_of)
-  expect [Outlook.clean, :rough, :lift, :sink].map(kind => outlooks.count(it => it == kind))
+  expect [Outlook.clean, :rough, :lift, :stop].map(kind => outlooks.count(it => it == kind))
     == [21, 3, 1, 1]
 }
 
