@@ -10,8 +10,6 @@ h1 { margin: 0; font: 400 clamp(1.7rem, min(5.4vw, 8vh), 4rem) / 1.05 var(--font
 .how span { display: flex; justify-content: center; gap: 0.2rem; font-weight: 700 }
 .how kbd { min-width: 1.5rem; font-size: 0.95rem; text-align: center; color: white; border: 1px solid rgb(255 255 255 / 0.35) }
 .how i { width: 2rem; height: 0.8rem; border: 2px solid; border-radius: 50%; background: color-mix(in srgb, currentColor 50%, transparent) }
-.gold { color: #ffcf5c }
-.red { color: #ff4d5e }
 .how .touch { display: none }
 
 @media (pointer: coarse) {

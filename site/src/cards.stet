@@ -1,6 +1,7 @@
 // What's shown over the lake before a run, and during a pause.
 import ./game
 import ./legend { Legend }
+import ./outlook { Outlook }
 import ./rules/lake { Lake }
 
 pub view Welcome() {
@@ -59,10 +60,13 @@ view HowToPlay() {
       <span>"Drag"</span>"Up and down tips the nose. Sideways leans it into a turn."
     </li>
     <li>
-      <span><i class="gold"></i></span>
+      <span><i style.color={Outlook.lift.color}></i></span>
       "Land nose up on a wake's face for speed. Dark chop drains it."
     </li>
-    <li><span><i class="red"></i></span>"A red marker means that the next touch would sink it."</li>
+    <li>
+      <span><i style.color={Outlook.stop.color}></i></span>
+      "A red marker means that the next touch would sink it."
+    </li>
   </ul>
 }
 

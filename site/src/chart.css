@@ -22,7 +22,7 @@
 .shore { stroke: #b9a184; stroke-width: 8 }
 .chop { fill: rgb(255 110 110 / 0.28); stroke: rgb(255 140 130 / 0.8); stroke-dasharray: 2 3 }
 .swell { fill: rgb(130 190 255 / 0.18) }
-.wake { stroke: #ffcf5c; stroke-width: 3 }
+.wake { stroke-width: 3 }
 .trail { stroke: rgb(255 255 255 / 0.7); stroke-width: 1.5 }
 .record { stroke: #9ff5d8; stroke-width: 1.2; stroke-dasharray: 4 4 }
 .gate { stroke-width: 1.4 }

@@ -1,4 +1,5 @@
 // A map of the crossing, for planning further ahead than the eye can make out. One unit is a meter.
+import ./outlook { Outlook }
 import ./rules/boat { Boat, wake_length }
 import ./rules/course { Gate }
 import ./rules/run { Run }
@@ -45,7 +46,11 @@ view WholeLake(run: Run, seconds: F64, ghost: Vector?, best_meters: Int) {
         />
       }
       for index, boat in run.water.boats key index {
-        <polyline class="wake" points={points(wake_outline(boat, seconds))}/>
+        <polyline
+          class="wake"
+          stroke={Outlook.lift.color}
+          points={points(wake_outline(boat, seconds))}
+        />
       }
       for index, gate in run.course.gates key index {
         <GateMark gate={gate} sign={sign_of(run.course, index)}/>
@@ -108,7 +113,7 @@ pub view MapKey() {
       "A swell has smooth faces to ramp, bank and carve from."
     </li>
     <li>
-      <Key><path class="wake" d="M-7 -5L7 0L-7 5"/></Key>
+      <Key><path class="wake" stroke={Outlook.lift.color} d="M-7 -5L7 0L-7 5"/></Key>
       "A boat's wake has faces too, and adds speed."
     </li>
     <li><Key><circle class="chop" r="8"/></Key>"Chop drains speed and spin."</li>

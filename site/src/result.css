@@ -8,7 +8,6 @@ dl div { display: flex; flex-direction: column; white-space: nowrap }
 dt { color: #c6d0e0; font-size: 0.72rem; letter-spacing: 0.08em; text-transform: uppercase }
 dd { margin: 0 }
 .count { font: 2.4rem / 1.1 var(--font-heading) }
-.gold { color: #ffcf5c }
 .best, .total { color: #c6d0e0; font-size: 0.8rem }
 .best.new { color: #9ff5d8; font-weight: 700 }
 

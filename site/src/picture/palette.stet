@@ -1,4 +1,5 @@
 // Each lake's light.
+import ../outlook { Outlook }
 import ../rules/lake { Lake }
 
 // Each part is from 0 to 255.
@@ -9,7 +10,7 @@ pub fn Color.new(hex: Int) -> Color {
   Color { red: F64(hex >> 16), green: F64((hex >> 8) & 255), blue: F64(hex & 255) }
 }
 
-// Reads a color that's written like "#ffcf5c".
+// Reads a color that's written like "#ff8000".
 pub fn Color.from_css(color: Str) -> Color {
   Color(color[1..].parse_digits(16) else panic("a color is written in hex"))
 }
@@ -21,7 +22,7 @@ pub fn Color.css(self, opacity: F64 = 1.0) -> Text {
 }
 
 // In every light, gold means a wake's lift.
-pub const gold = Color(0xffcf5c)
+pub const gold = Color.from_css(Outlook.lift.color)
 
 pub data Palette {
   // The sky's colors, from the horizon up.
