@@ -12,6 +12,9 @@ import ./rules/vector { Vector }
 // A real stone skips too quickly to steer, so the run goes at this share of its true speed.
 pub const slow_motion = 0.5
 
+// After a run, the water's time goes on for at most this many seconds more.
+const settling_seconds = 10.0
+
 pub type Play {
   pub readonly run: Run,
   // Real seconds since the stone was picked up, and since it stopped.
@@ -62,9 +65,11 @@ pub fn Play.advance(edit self, seconds: F64, push: Tilt) {
   @followed_height += (@run.height() - @followed_height) * (1.0 - (-3.0 * seconds).exp())
 }
 
-// After the run, the boats and the waves coast to a stop.
+// The moment at which the boats and the waves are drawn. After the run this clock winds down, so
+// that the last view settles. `tanh` starts it at the pace that it had, and levels off at 1.
 pub fn Play.water_seconds(self) -> F64 {
-  to_seconds(@run.millis) + 10.0 * (slow_motion * @seconds_since_end / 10.0).tanh()
+  unslowed = slow_motion * @seconds_since_end
+  to_seconds(@run.millis) + settling_seconds * (unslowed / settling_seconds).tanh()
 }
 
 // The camera starts low, under a wide sky, and rises as the stone sets off.

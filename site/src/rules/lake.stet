@@ -12,15 +12,16 @@ pub table Lake | title: Str    | water: Water  | gates: List<Gate> {
   long         | "Long Water"  | long_water()  | long_gates
 }
 
-const heron_gates = gates_at([(30, 0), (84, 10), (124, 22), (192, 8), (222, -12)])
-const ferry_gates = gates_at([(50, -8), (78, -20), (110, -24), (168, -2), (192, 14), (276, 8)])
+// Each gate, boat and patch is placed by x and then y, which are meters to the right of the throw,
+// and meters out.
+const heron_gates = gates_at([(0, 30), (10, 84), (22, 124), (8, 192), (-12, 222)])
+const ferry_gates = gates_at([(-8, 50), (-20, 78), (-24, 110), (-2, 168), (14, 192), (8, 276)])
 
 const long_gates =
-  gates_at([(52, 10), (80, 24), (114, 26), (172, 4), (198, -12), (280, -6), (332, 14), (382, 8)])
+  gates_at([(10, 52), (24, 80), (26, 114), (4, 172), (-12, 198), (-6, 280), (14, 332), (8, 382)])
 
-// Each middle is in meters out, and meters to the right of the throw.
 fn gates_at(middles: [(Int, Int)]) -> List<Gate> {
-  middles.map(((out, right)) => Gate { middle: Vector { x: F64(right), y: F64(out) } })
+  middles.map(((x, y)) => Gate { middle: Vector { x: F64(x), y: F64(y) } })
 }
 
 fn heron_reach() -> Water {

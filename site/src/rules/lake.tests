@@ -37,12 +37,12 @@ test "for a run's first 120 s, every boat sails straight on at 1.3 m/s" (lake: L
   }
 }
 
-// By then the boats have stopped.
-const longest_seconds = 140
+// A run has no time limit, but by then the boats have stopped.
+const seconds_to_check = 140
 
-test "the water along both shores stays still for as long as a run lasts" {
+test "the water along both shores is still, both while the boats sail and once they stop" {
   water = each(Lake.heron, Lake.ferry, Lake.long).water
-  for seconds in 0..=longest_seconds {
+  for seconds in 0..=seconds_to_check {
     expect_boats_afloat(water, F64(seconds))
     for x in -260..260 {
       for y in [0.0, water.width] {
@@ -85,9 +85,9 @@ test "a stone isn't saved by an angle that the water doesn't have" {
 test "the water's tilt is that of its true shape, at any heading" {
   water = each(Lake.heron, Lake.ferry, Lake.long).water
   for step in 0..20_000 {
-    // These strides scatter the spots over the lake, the length of a run and the compass.
+    // These strides scatter the spots over the lake, those seconds and the compass.
     place = Vector { x: F64(step * 37 % 1201) / 10.0 - 60.0, y: water.width * F64(step) / 20_000.0 }
-    (seconds, heading) = (F64(step * 53 % (10 * longest_seconds)) / 10.0, F64(step * 71 % 360))
+    (seconds, heading) = (F64(step * 53 % (10 * seconds_to_check)) / 10.0, F64(step * 71 % 360))
     tilt = water.surface_at(place, seconds).tilt(heading)
     expect tilt.nose.is_near(measured_rise(water, place, seconds, heading), 0.01)
     expect tilt.edge.is_near(measured_rise(water, place, seconds, heading - 90.0), 0.01)
@@ -117,7 +117,7 @@ test "away from the boats and the patches, every lake is still" (
   y: u8,
   seconds: u8,
 ) {
-  (water, time) = (lake.water, F64(longest_seconds) * F64(seconds) / 255.0)
+  (water, time) = (lake.water, F64(seconds_to_check) * F64(seconds) / 255.0)
   place = Vector { x: F64(x) / 2.0, y: water.width * F64(y) / 255.0 }
   surface = water.surface_at(place, time)
   if water.boats.all(boat => (place - boat.wake_middle(time)).length() >= wake_radius) {
@@ -127,7 +127,7 @@ test "away from the boats and the patches, every lake is still" (
   }
 }
 
-test "hands off, no touch bites, and each run ends where it did before there were bites" {
+test "hands off, no touch bites, and each lake's run has its own meters and skips" {
   (lake, meters, skips) = each((Lake.heron, 143, 25), (Lake.ferry, 100, 19), (Lake.long, 93, 14))
   run = fly(lake, :idle)
   expect not run.touches.any(touch => touch.is_bite())

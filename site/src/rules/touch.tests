@@ -77,7 +77,7 @@ test "chop drains both speed and spin" {
 
 const lean = Tilt { nose: 20.0, edge: 12.0 }
 
-test "a steady lean to either side bites, and turns and spins as it always did" {
+test "a steady lean to either side bites, and the bite adds nothing to the turn or the spin" {
   side = each(-1.0, 1.0)
   bite = touch_on(Surface {}, Tilt { ..lean, edge: 12.0 * side }, speed: 15.0)
   expect bite.is_bite() and not bite.is_lift() and speed_after(bite) == 14.731
