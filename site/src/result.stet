@@ -19,7 +19,9 @@ pub view Result(run: Run, ending: Ending) {
       </div>
       <Figure label="Skips" count={run.skips()} best={game.best_before.skips}/>
       <Figure label="Meters" count={run.meters()} best={game.best_before.meters}/>
-      <div><dt>"Lifts"</dt><dd class="count" style.color={Outlook.lift.color}>"{run.lifts()}"</dd></div>
+      <div>
+        <dt>"Lifts"</dt><dd class="count" style.color={Outlook.lift.color}>"{run.lifts()}"</dd>
+      </div>
     </dl>
     <div class="choices">
       <button class="primary" autofocus on.click={game.throw()}>"Throw again"</button>

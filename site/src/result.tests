@@ -22,6 +22,14 @@ test "the result can be hidden and shown, and the next run's is shown again" {
   expect tab.is_visible("It dug in") and tab.is_visible("Hide result")
 }
 
+test "left alone on Heron Reach, the stone gets the result that README.md gives" {
+  set_time_limit(4m)
+  tab = throw_stone()
+  wait(26s)
+  expect tab.texts(css("h2")) == ["Out of speed"]
+  expect tab.texts(css(".count, .total")) == ["10", "1", "of 5", "25", "143", "1"]
+}
+
 test "a key that's held from the throw ends the run in its own way" {
   set_time_limit(120s)
   (key, headline, skips, meters) = each(
